@@ -1,0 +1,19 @@
+# Notes
+
+## Open questions
+- **What does the device speak?** SPEC.md doesn't say. We assume one HTTP endpoint that takes a
+  command as a JSON POST, and look only at the command's `op`.
+- **What happens to a cut while more commands are in flight than the new depth?** They can't be
+  recalled, so cutting at once would break rule 1. We hold new commands back at once, and change
+  the depth in one step when enough have finished. A lower ceiling waits in the same way.
+- **Is a window a time or a count?** We take it as a time, since SPEC.md has any number of commands
+  finishing in one.
+
+## Rules that must always hold
+1. The device never has more of our commands in flight than the current depth.
+2. Depth stays between the floor and the ceiling, and is never zero.
+3. Depth is cut at most once per window, however many slow commands finish in it.
+4. A window's p99 is the smallest sample that at least 99 percent of its samples don't exceed.
+5. At the end of a window, depth goes up by one if the p99 is under the target, and is cut by the
+   factor if it's over.
+6. A command reaches the device at most once and unchanged, and its client gets the device's answer.
