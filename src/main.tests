@@ -1,0 +1,50 @@
+// These tests run the real server on a simulated network, disk and clock.
+import tasks
+import server/scenarios { Reply, anonymous, power_loss, start }
+
+with scenarios
+
+fn with_server(scene: fn()) { scenarios.run(main, scene) }
+
+fn patch_settings(body: Str) -> Reply { anonymous().patch("/settings", body) }
+
+test "a change keeps the settings that it leaves out, and outlasts a power loss" {
+  with_server(() => {
+    expect patch_settings(`{"floor":4,"cut_factor":0.75}`).status() == 200
+    power_loss()
+    start([])
+    expect anonymous().get("/settings").body
+      == `{"target_us":10000,"floor":4,"ceiling":64,"cut_factor":0.750,"window_ms":1000}`
+  })
+}
+
+test "bad settings are refused, and change nothing" {
+  with_server(() => {
+    before = anonymous().get("/settings").body
+    for bad in [
+      `{"floor":0}`,
+      `{"floor":65}`,
+      `{"floor":5,"ceiling":4}`,
+      `{"ceiling":65537}`,
+      `{"cut_factor":0}`,
+      `{"cut_factor":1}`,
+      `{"target_us":0}`,
+      `{"target_us":10000001}`,
+      `{"window_ms":9}`,
+      `{"window_ms":60001}`,
+      `{"depth":3}`,
+    ] {
+      expect patch_settings(bad).status() == 400
+    }
+
+    expect anonymous().get("/settings").body == before
+  })
+}
+
+test "two engineers can't cross the bounds between them" {
+  with_server(() => {
+    changes: [Str] = [`{"floor":20}`, `{"ceiling":10}`]
+    statuses = simulate(only: [], () => tasks.map(changes, body => patch_settings(body).status()))
+    expect statuses.sorted() == [200, 400]
+  })
+}

@@ -1,0 +1,17 @@
+// The stored data. Each change is synced to disk before its response is sent.
+import server/saved_state { Tx }
+import server/store
+import ./tuning { Settings }
+
+pub type State { pub settings: Settings = Settings {} }
+
+pub State is store.Tables
+
+pub const database = saved_state.Database<State>.new()
+
+pub State is saved_state.Stored {
+  fn rules(_before: State, after: State, edit _tx: Tx) {
+    // The settings' own type keeps them valid.
+    State { settings: _ } = after
+  }
+}
