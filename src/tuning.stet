@@ -1,4 +1,4 @@
-// What an engineer can set.
+// What an engineer can set, and the rule that moves the depth.
 import json { Json }
 
 // No NVMe queue is deeper than this.
@@ -20,3 +20,33 @@ pub data Settings {
 } where floor <= ceiling, "the floor can't be above the ceiling"
 
 pub Settings is Json
+
+pub fn Settings.allows(self, depth: Int) -> Bool { @floor <= depth <= @ceiling }
+
+// Returns the depth that follows a window with this p99, which is none if it had no samples.
+pub fn Settings.next_depth(self, depth: Depth, p99_us: Int?) -> Depth {
+  require @allows(depth)
+
+  claim result == match p99_us {
+    some(p99) if p99 < @target_us => min(depth + 1, @ceiling)
+    some(p99) if p99 > @target_us => max(depth * @cut_factor.units / 1000, @floor)
+    else => depth
+  }
+
+  // The device is never shut out, or given more than the engineer allowed.
+  claim result >= 1 and @floor <= result <= @ceiling
+
+  // Rounding never leaves a slow device at the same depth, whatever the factor.
+  claim if p99_us is some(p99) and p99 > @target_us and depth > @floor { result < depth }
+
+  p99 = p99_us else return depth
+  if p99 < @target_us { return min(depth + 1, @ceiling) }
+  if p99 == @target_us { return depth }
+  max((@cut_factor * depth).to_int(:down), @floor)
+}
+
+// Whether a command's latency belongs in the window. A device that refuses commands quickly would
+// otherwise look fast and be sent more, so a failure only counts if it was slow too.
+pub fn Settings.is_sample(self, latency_us: Int, succeeded: Bool) -> Bool {
+  succeeded or latency_us > @target_us
+}
