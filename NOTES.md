@@ -17,3 +17,11 @@
 5. At the end of a window, depth goes up by one if the p99 is under the target, and is cut by the
    factor if it's over.
 6. A command reaches the device at most once and unchanged, and its client gets the device's answer.
+
+## Other rules
+- Commands wait in the order that they came. One whose client leaves is dropped from the line, but
+  keeps its place if it's already at the device.
+- A command stops counting as in flight once its call times out or its connection breaks, though the
+  device may still be working on it. The same goes for commands sent before a restart.
+- Only the device's status and body are passed back. A body that it doesn't label as JSON is sent as
+  application/octet-stream.

@@ -1,17 +1,24 @@
 // A proxy that finds how many commands to keep outstanding at a storage device. NOTES.md lists the
 // rules that must always hold.
 
+import client
 import cores
+import net
 import settings
 import system
 import server/auth
 import server/config
 import server/http
 import server/saved_state
+import ./commands
 import ./controls
+import ./device { Device }
+import ./gate { Gate }
 import ./state { database }
+import ./traffic { LiveTraffic, Traffic }
 
 fn add_routes(edit router: http.Router<()>) {
+  commands.add_routes(edit router)
   controls.add_routes(edit router)
   router.health("/healthz", () => true)
 }
@@ -21,21 +28,30 @@ fn main() {
   system.private_file_modes()  // so that this machine's other users can't read what it saves
   host = settings.host("HOST") else "127.0.0.1"
   port = settings.port("PORT") else 8080
+  device =
+    Device(settings.url("DEVICE_URL") else fail settings.invalid("DEVICE_URL", "is required"))
   http_config = http.Config { max_body: 65_536 }
 
   // Check the settings first, since opening the data may upgrade it, and that can't be undone.
   http_config.validate(host)
   with saved_state.Store = database.open() {
-    cores.each(config.core_count(port), _ => {
-      http.serve(
-        host,
-        port,
-        http_config,
-        auth.no_sign_in,
-        http.coded_errors,
-        add_routes,
-        store: database.upkeep(),
-      )
-    })
+    saved = database.state().settings
+    with Traffic = LiveTraffic(Gate(saved, saved.floor)), settings.Given = settings.give(device) {
+      cores.each(config.core_count(port), _ => serve(host, port, http_config))
+    }
+  }
+}
+
+fn serve(host: Host, port: net.Port, http_config: http.Config) {
+  with Http = client.new_pool() {
+    http.serve(
+      host,
+      port,
+      http_config,
+      auth.no_sign_in,
+      http.coded_errors,
+      add_routes,
+      store: database.upkeep(),
+    )
   }
 }

@@ -1,12 +1,8 @@
-// These tests run the real server on a simulated network, disk and clock.
 import tasks
-import server/scenarios { Reply, anonymous, power_loss, start }
+import server/scenarios { Peers, anonymous, power_loss, start }
+import ./rig { FakeDevice, patch_settings, with_server }
 
-with scenarios
-
-fn with_server(scene: fn()) { scenarios.run(main, scene) }
-
-fn patch_settings(body: Str) -> Reply { anonymous().patch("/settings", body) }
+with scenarios, Peers = FakeDevice {}
 
 test "a change keeps the settings that it leaves out, and outlasts a power loss" {
   with_server(() => {

@@ -1,0 +1,46 @@
+// The route by which test clients send commands to the device.
+import error
+import json { Json }
+import settings
+import tasks
+import web
+import server/http { Anyone, NoLimit, Response }
+import server/verbs { Verbs }
+import ./device { Device }
+import ./traffic { Traffic }
+
+const max_wait_in_line = 30s
+const max_time_at_device = device.timeout + 1s
+
+pub fn add_routes(edit router: http.Router<()>) {
+  options = http.Options {
+    max_body: 2_000_000,  // A write of 1 MiB fits, in base64.
+    time_limit: max_wait_in_line + max_time_at_device,
+    cancel_on_disconnect: true,
+    ignores_unknown_names: true,
+  }
+
+  router.with(options, group => group.write("POST /commands", forward))
+}
+
+type Op = read | write
+
+// The rest of a command is the device's business.
+data Command is Json { op: Op }
+
+fn forward(_: Anyone<NoLimit>, _command: Command, body: http.Body) -> Response {
+  device.reply(send_in_turn(body.bytes))
+}
+
+fn send_in_turn(command: [u8]) -> web.SendResult {
+  claim Device.send.calls.size <= 1
+  claim before Device.send(_, sent) {
+    sent == command and traffic.Place.wait_for_turn returned true
+  }
+
+  place = Traffic.arrive()
+  if not place.wait_for_turn(max_wait_in_line) { fail error.new(503, code: "queue_timed_out") }
+
+  // The device goes on with a command whose client has left, so the command keeps its place.
+  tasks.uncanceled(max_time_at_device, () => settings.Given<Device>.get().send(command))
+}

@@ -1,0 +1,92 @@
+import tasks
+import server/scenarios { Peers, anonymous, kill, set_peer, start, wait }
+import ./rig { FakeDevice, burst, command, patch_settings, send, with_server }
+
+with scenarios, Peers = FakeDevice {}
+
+fn fix_depth(depth: Int) {
+  expect patch_settings("\{\"floor\":{depth},\"ceiling\":{depth}\}").status() == 200
+  kill()
+  start([])
+}
+
+test "a command and its answer pass through unchanged" {
+  with_server(() => {
+    for status in [200, 201, 302, 401, 416, 500, 503] {
+      body = " {command(1ms, status, lba: status)} "
+      reply = send(body)
+      expect reply.status() == status and reply.body == body
+      expect Peers.received.last() == body
+    }
+
+    expect Peers.received.size == 7
+    expect send(command(1ms, status: 204)).status() == 204
+  })
+}
+
+test "only reads and writes reach the device" {
+  with_server(() => {
+    for bad in ["", "[]", "\{\}", `{"op":"format"}`, `{"op":"read","op":"format"}`] {
+      expect send(bad).status() == 400
+    }
+
+    expect Peers.received.is_empty()
+  })
+}
+
+test "many clients fill the depth, never exceed it, and each get their own answer" {
+  with_server(() => {
+    fix_depth(3)
+    replies = simulate(only: [], () => burst(8, 200ms))
+    expect replies.map(reply => reply.int_at("lba")) == [0, 1, 2, 3, 4, 5, 6, 7]
+    expect Peers.received.size == 8 and Peers.most_at_once == 3
+  })
+}
+
+test "a client that leaves keeps its place at the device, but not its place in line" {
+  with_server(() => {
+    fix_depth(1)
+    impatient = anonymous().with_timeout(1s)
+    _ = impatient.post("/commands", command(5s, lba: 1))
+    _ = impatient.post("/commands", command(5s, lba: 2))
+    expect send(command(1ms, lba: 3)).status() == 200
+    expect Peers.received == [command(5s, lba: 1), command(1ms, lba: 3)]
+    expect Peers.most_at_once == 1
+  })
+}
+
+test "a device's failure is reported, and frees the command's place" {
+  with_server(() => {
+    fix_depth(1)
+    set_peer("device", :down)
+    expect send(command(1ms)).text_at("error") == "device_unreachable"
+    set_peer("device", :drop)
+    lost = send(command(1ms))
+    expect lost.status() == 502 and lost.text_at("error") == "unsure"
+    set_peer("device", :stall)
+    late = send(command(1ms))
+    expect late.status() == 504 and late.text_at("error") == "unsure"
+    set_peer("device", :ok)
+    expect send(command(1ms)).status() == 200
+  })
+}
+
+test "a command that waits too long in line is refused, and never sent" {
+  with_server(() => {
+    fix_depth(1)
+    statuses = burst(3, 20s).map(reply => reply.status())
+    expect statuses.sorted() == [200, 200, 503] and Peers.received.size == 2
+  })
+}
+
+test "whatever fails, a command reaches the device at most once" {
+  with_server(() => {
+    replies = simulate(() => burst(2, 10ms))
+    for lba, reply in replies {
+      times = Peers.received.count(body => body == command(10ms, lba: lba))
+      expect times <= 1
+      if reply.end is :status(200) { expect times == 1 }
+      if reply.end is :status(503) { expect times == 0 }
+    }
+  })
+}

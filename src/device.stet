@@ -1,0 +1,42 @@
+// The storage device's command endpoint.
+import error
+import web
+import server/http { Response }
+
+// As long as Linux gives a disk command. It's over the largest target, so a timeout is always slow.
+pub const timeout = 30s
+
+pub type Device { api: web.Client }
+
+pub fn Device.new(url: Url) -> Device {
+  Device { api: web.Client { site: web.site(url), timeout } }
+}
+
+// The command is never sent again, since a repeated write could land on top of a later one.
+pub fn Device.send(self, command: [u8]) -> web.SendResult {
+  @api.send("/", web.Request { method: "POST", body: :bytes(json_type, command), effect: :once })
+}
+
+const json_type = "application/json"
+
+// Turns the end of a call into the client's reply. After a 502 or a 504, the command may have run.
+pub fn reply(take result: web.SendResult) -> Response {
+  match take result {
+    :response(answer) => relay(answer)
+    :not_sent(_) | :invalid(_) => fail error.new(503, code: "device_unreachable")
+    :timed_out | :canceled(_) => fail error.new(504, "the device didn't answer in time")
+    :lost(_) | :truncated(_, _) | :too_large(_, _) =>
+      fail error.new(502, "the device's answer was lost")
+  }
+}
+
+// Anything but JSON is labeled as plain bytes, so that a device can't serve a page as this site.
+fn relay(take answer: web.Response) -> Response {
+  if answer.body.is_empty() { return http.empty(answer.status) }
+  is_json = answer.header("content-type") is some(label) and label.starts_with(json_type)
+  http.bytes(
+    answer.status,
+    if is_json { json_type } else { "application/octet-stream" },
+    answer.body,
+  )
+}

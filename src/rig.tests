@@ -1,0 +1,47 @@
+// A fake device and its clients, for the tests that run the whole server.
+import json
+import tasks
+import server/scenarios { FakeResponse, PeerRequest, Peers, Reply, anonymous, peer_address }
+import ./main
+
+// Each command scripts its own delay and status, and gets itself back as the answer.
+pub shared type FakeDevice {
+  pub received: List<Text> = [],
+  pub most_at_once: Int = 0,
+  pub busy_until: List<Moment> = [],
+}
+
+pub FakeDevice is Peers {
+  fn respond(edit self, request: PeerRequest) -> FakeResponse {
+    expect request.route == ["POST", "nvme0"]
+    @received.push(request.body)
+
+    delay_ms = request.int_at("delay_ms")
+    @busy_until.retain(end => end > request.at)
+    @busy_until.push(request.at + delay_ms * 1ms)
+    @most_at_once = max(@most_at_once, @busy_until.size)
+    FakeResponse { status: request.int_at("status"), body: request.body, delay_ms }
+  }
+}
+
+pub fn with_server(scene: fn()) {
+  scenarios.run(main.main, settings: ["DEVICE_URL={peer_address("device")}/nvme0"], scene)
+}
+
+pub fn command(delay: Duration, status: Int = 200, lba: Int = 0) -> Text {
+  json.object()
+    .put("op", if lba % 2 == 0 { "read" } else { "write" })
+    .put("lba", lba)
+    .put("delay_ms", delay.ms())
+    .put("status", status)
+    .finish()
+}
+
+pub fn send(body: Str) -> Reply { anonymous().post("/commands", body) }
+
+// Sends that many commands at once, and returns their replies.
+pub fn burst(commands: Size, delay: Duration) -> List<Reply> {
+  tasks.map_index(commands, lba => send(command(delay, lba: lba)))
+}
+
+pub fn patch_settings(body: Str) -> Reply { anonymous().patch("/settings", body) }
