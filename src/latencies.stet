@@ -1,0 +1,29 @@
+// The sliding window of recent latencies.
+import ./percentile
+
+pub data Sample { finished: MonotonicTime, latency_us: Int }
+
+// The p99 is none if there were no samples.
+pub data Summary { samples: Size = 0, p99_us: Int? = none }
+
+pub type Latencies { samples: Deque<Sample> = Deque() }
+
+pub fn Latencies.new() -> Latencies { Latencies {} }
+
+// Samples have to be added in the order that they finished.
+pub fn Latencies.add(edit self, samples: [Sample]) {
+  for sample in samples { @samples.push_back(sample) }
+}
+
+pub fn Latencies.forget_before(edit self, time: MonotonicTime) {
+  while @samples.first() is some(oldest) and oldest.finished < time { @samples.pop_front() }
+}
+
+// Leaves out `end` itself, so that no sample is in two windows that meet.
+pub fn Latencies.summary(self, start: MonotonicTime, end: MonotonicTime) -> Summary {
+  inside = @samples.filter_map(sample => {
+    if start <= sample.finished < end { sample.latency_us } else { none }
+  })
+
+  Summary { samples: inside.size, p99_us: percentile.p99(inside) }
+}
