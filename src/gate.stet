@@ -1,32 +1,57 @@
-// Decides when each command may go to the device. It never waits, and is told the time.
+// Decides when each command may go to the device, and when the depth changes. It never waits, and
+// is told the time.
+//
+// Commands in flight can't be recalled, so the depth changes in two steps. `end_window` or
+// `configure` makes a plan, which holds new commands back at once if it's for a lower depth.
+// `settle` carries it out when the commands in flight fit.
 must only panic explicitly
 
+import ./latencies { Summary }
 import ./tuning { Depth, Settings }
 
 // Stands for one command, from when it arrives until it has been answered or given up.
 pub type Ticket = Int
 
+pub data Plan {
+  depth: Depth,
+  settings: Settings,
+  window: Summary?,  // The window that called for it, or none if new settings did.
+  due: MonotonicTime,
+}
+
 pub type Gate {
   pub readonly settings: Settings,
   pub readonly depth: Depth,
+  pub readonly window_start: MonotonicTime,
+  pub readonly plan: Plan? = none,
   pub readonly in_flight: Set<Ticket> = Set(),
   pub readonly waiting: Deque<Ticket> = Deque(),
 }
   claim @in_flight.size <= @depth
   claim @settings.floor <= @depth <= @settings.ceiling
   // No command waits while there's room for it.
-  claim @waiting.is_empty() or @in_flight.size >= @depth
+  claim @waiting.is_empty() or @in_flight.size >= limit(@depth, @plan)
+  claim if @plan is some(plan) {
+    plan.settings.allows(plan.depth) and plan.due >= @window_start
+  }
+  claim if @plan is some(plan) and plan.settings == @settings {
+    plan.due - @window_start >= @settings.window()
+  }
+  // With the claim on `settle`, these keep any two cuts a whole window apart.
+  claim every method { @window_start >= old @window_start }
+  claim every method except [settle] { @depth == old @depth and @settings == old @settings }
 
 // Starts as near to `depth` as the settings allow.
-pub fn Gate.new(settings: Settings, depth: Depth) -> Gate {
-  Gate { settings, depth: depth.clamp(settings.floor, settings.ceiling) }
+pub fn Gate.new(settings: Settings, depth: Depth, now: MonotonicTime) -> Gate {
+  Gate { settings, depth: settings.nearest_depth(depth), window_start: now }
 }
 
 // Puts a command in flight if there's room, and otherwise at the back of the line.
 pub fn Gate.arrive(edit self, ticket: Ticket) {
   claim every other in old @in_flight { @in_flight.has(other) }
 
-  if @in_flight.size < @depth { @in_flight.add(ticket) } else { @waiting.push_back(ticket) }
+  has_room = @in_flight.size < limit(@depth, @plan)
+  if has_room { @in_flight.add(ticket) } else { @waiting.push_back(ticket) }
 }
 
 // Forgets a command, whether it's in flight or waiting. Returns those that go in its place.
@@ -34,17 +59,75 @@ pub fn Gate.leave(edit self, ticket: Ticket) -> List<Ticket> {
   claim every other in old @in_flight { other == ticket or @in_flight.has(other) }
 
   if not @in_flight.swap_remove(ticket) { @waiting.retain(other => other != ticket) }
+  admit(edit @in_flight, edit @waiting, limit(@depth, @plan))
+}
+
+// Returns how long this window has still to run, or none if a plan has ended it.
+pub fn Gate.window_left(self, now: MonotonicTime) -> Duration? {
+  if @plan is none { max(@settings.window() - (now - @window_start), 0s) } else { none }
+}
+
+// Plans the next depth, unless it's too early or there's a plan already.
+pub fn Gate.end_window(edit self, now: MonotonicTime, window: Summary) {
+  claim if old @plan is none and now - @window_start >= @settings.window() {
+    @plan is some(plan) and plan.depth == @settings.next_depth(@depth, window.p99_us)
+  } else {
+    @plan == old @plan
+  }
+
+  if @window_left(now) != 0s { return }
+  depth = @settings.next_depth(@depth, window.p99_us)
+  @plan = Plan { depth, settings: @settings, window, due: now }
+}
+
+// Whether `configure` would make a plan. An earlier plan has to be carried out first.
+pub fn Gate.would_adopt(self, settings: Settings) -> Bool {
+  @plan is none and settings != @settings
+}
+
+pub fn Gate.configure(edit self, settings: Settings) {
+  if not @would_adopt(settings) { return }
+  @plan = Plan { depth: settings.nearest_depth(@depth), settings, window: none, due: @window_start }
+}
+
+pub fn Gate.can_settle(self, now: MonotonicTime) -> Bool {
+  @plan is some(plan) and @in_flight.size <= plan.depth and now >= plan.due
+}
+
+// Carries out the plan if it can, and starts the next window. Returns the commands that then go.
+pub fn Gate.settle(edit self, now: MonotonicTime) -> List<Ticket> {
+  claim if (old self).can_settle(now) { old @plan is some(plan) and @depth == plan.depth }
+  claim every ticket in old @in_flight { @in_flight.has(ticket) }
+
+  // A cut takes a whole window, and starts a new one.
+  claim if @depth < old @depth and @settings == old @settings {
+    now - old @window_start >= @settings.window() and @window_start == now
+  }
+
+  plan = @plan else return []
+  if not @can_settle(now) { return [] }
+
+  // What finished while a cut or new settings waited says nothing about them. Otherwise the windows
+  // meet, so that no sample is missed.
+  starts_afresh = plan.depth < @depth or plan.window is none
+  @window_start = if starts_afresh { now } else { plan.due }
+  @depth = plan.depth
+  @settings = plan.settings
+  @plan = none
   admit(edit @in_flight, edit @waiting, @depth)
 }
 
-// Moves commands from the front of the line until `limit` are in flight, and returns them.
-fn admit(edit in_flight: Set<Ticket>, edit waiting: Deque<Ticket>, limit: Depth) -> List<Ticket> {
-  claim in_flight.size <= max(old in_flight.size, limit)
-  claim waiting.is_empty() or in_flight.size >= limit
+// A new command may go only while fewer than this are in flight.
+fn limit(depth: Depth, plan: Plan?) -> Depth { min(depth, plan?.depth else depth) }
+
+// Moves commands from the front of the line until `most` are in flight, and returns them.
+fn admit(edit in_flight: Set<Ticket>, edit waiting: Deque<Ticket>, most: Depth) -> List<Ticket> {
+  claim in_flight.size <= max(old in_flight.size, most)
+  claim waiting.is_empty() or in_flight.size >= most
   claim every ticket in old in_flight { in_flight.has(ticket) }
 
   var admitted = List<Ticket>()
-  while in_flight.size < limit {
+  while in_flight.size < most {
     ticket = waiting.pop_front() else break
     in_flight.add(ticket)
     admitted.push(ticket)

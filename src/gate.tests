@@ -1,6 +1,12 @@
+const usual = Settings { target_us: 1000, window_ms: 1000 }
+const fast = Summary { samples: 1, p99_us: 999 }
+const slow = Summary { samples: 1, p99_us: 1001 }
+
+fn at(time: Duration) -> MonotonicTime { MonotonicTime.distant_past() + time }
+
 // A gate that commands 1 to `commands` have arrived at.
 fn busy_gate(depth: Depth, commands: Int) -> Gate {
-  var gate = Gate(Settings { target_us: 1000 }, depth)
+  var gate = Gate(usual, depth, at(0s))
   for ticket in 1..=commands { gate.arrive(ticket) }
   gate
 }
@@ -26,5 +32,50 @@ test "leaving twice frees one place" {
   expect gate.in_flight == Set.of([2])
 }
 
-expect Gate(Settings { floor: 4, ceiling: 8 }, 1).depth == 4
-expect Gate(Settings { floor: 4, ceiling: 8 }, 20).depth == 8
+expect Gate(Settings { floor: 4, ceiling: 8 }, 1, at(0s)).depth == 4
+expect Gate(Settings { floor: 4, ceiling: 8 }, 20, at(0s)).depth == 8
+
+test "a raise lets one more command go, and the next window meets the last" {
+  var gate = busy_gate(depth: 2, commands: 4)
+  gate.end_window(at(1s), fast)
+  expect gate.settle(at(1.1s)) == [3]
+  expect gate.depth == 3 and gate.window_start == at(1s)
+}
+
+test "a cut holds commands back at once, and lands in one step when the rest fit" {
+  var gate = busy_gate(depth: 4, commands: 6)
+  gate.end_window(at(1s), slow)
+  expect gate.leave(1) == [] and gate.settle(at(2s)) == [] and gate.depth == 4
+
+  gate.end_window(at(3s), slow)  // No window runs while a cut waits.
+  expect gate.leave(2) == [] and gate.settle(at(3s)) == [] and gate.depth == 2
+  expect gate.leave(3) == [5]
+}
+
+test "a second cut waits for a whole window after the first has landed" {
+  var gate = busy_gate(depth: 16, commands: 0)
+  gate.end_window(at(1s), slow)
+  _ = gate.settle(at(1.5s))
+
+  gate.end_window(at(2.499s), slow)
+  _ = gate.settle(at(2.499s))
+  expect gate.depth == 8
+
+  gate.end_window(at(2.5s), slow)
+  _ = gate.settle(at(2.5s))
+  expect gate.depth == 4
+}
+
+test "a lower ceiling comes into force with its depth, once the commands in flight fit" {
+  var gate = busy_gate(depth: 3, commands: 4)
+  gate.configure(Settings { ..usual, ceiling: 2 })
+  expect gate.settle(at(1ms)) == [] and gate.depth == 3 and gate.settings == usual
+  expect gate.leave(1) == [] and gate.settle(at(2ms)) == []
+  expect gate.depth == 2 and gate.settings.ceiling == 2 and gate.window_start == at(2ms)
+}
+
+test "a higher floor lets commands go" {
+  var gate = busy_gate(depth: 1, commands: 4)
+  gate.configure(Settings { ..usual, floor: 3 })
+  expect gate.settle(at(1ms)) == [2, 3]
+}

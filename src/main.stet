@@ -36,7 +36,8 @@ fn main() {
   http_config.validate(host)
   with saved_state.Store = database.open() {
     saved = database.state().settings
-    with Traffic = LiveTraffic(Gate(saved, saved.floor)), settings.Given = settings.give(device) {
+    with Traffic = LiveTraffic(Gate(saved, saved.floor, Clock.monotonic())),
+        settings.Given = settings.give(device) {
       cores.each(config.core_count(port), _ => serve(host, port, http_config))
     }
   }
