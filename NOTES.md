@@ -25,3 +25,10 @@
   device may still be working on it. The same goes for commands sent before a restart.
 - Only the device's status and body are passed back. A body that it doesn't label as JSON is sent as
   application/octet-stream.
+- Latency runs from sending a command to the end of the device's answer. Time in line isn't counted.
+- A command that fails, or gets a status other than 2xx, is a sample only if it took longer than the
+  target. So a device that refuses quickly isn't sent more.
+- A cut rounds down. A window with no samples, or with a p99 exactly on the target, changes nothing.
+- No window runs while a cut waits for commands to finish. The next begins when the cut lands.
+- New settings drop the window that's running and begin another. If the depth is outside the new
+  bounds it moves to the nearer one, and that doesn't count as a cut.

@@ -42,5 +42,12 @@ fn send_in_turn(command: [u8]) -> web.SendResult {
   if not place.wait_for_turn(max_wait_in_line) { fail error.new(503, code: "queue_timed_out") }
 
   // The device goes on with a command whose client has left, so the command keeps its place.
-  tasks.uncanceled(max_time_at_device, () => settings.Given<Device>.get().send(command))
+  tasks.uncanceled(max_time_at_device, () => {
+    // Time in line is left out. A cut lengthens the line, and would then call for another.
+    started = Clock.monotonic()
+    result = settings.Given<Device>.get().send(command)
+    latency = Clock.monotonic() - started
+    Traffic.record(latency.micros(), succeeded: result is :response(answer) and answer.ok())
+    result
+  })
 }

@@ -1,13 +1,11 @@
 import tasks
-import server/scenarios { Peers, anonymous, kill, set_peer, start, wait }
+import server/scenarios { Peers, anonymous, set_peer }
 import ./rig { FakeDevice, burst, command, patch_settings, send, with_server }
 
 with scenarios, Peers = FakeDevice {}
 
 fn fix_depth(depth: Int) {
   expect patch_settings("\{\"floor\":{depth},\"ceiling\":{depth}\}").status() == 200
-  kill()
-  start([])
 }
 
 test "a command and its answer pass through unchanged" {

@@ -1,10 +1,12 @@
 // The sliding window of recent latencies.
+import json { Json }
 import ./percentile
 
 pub data Sample { finished: MonotonicTime, latency_us: Int }
 
 // The p99 is none if there were no samples.
 pub data Summary { samples: Size = 0, p99_us: Int? = none }
+pub Summary is Json { writes_null = true }
 
 pub type Latencies { samples: Deque<Sample> = Deque() }
 

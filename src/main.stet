@@ -16,10 +16,12 @@ import ./device { Device }
 import ./gate { Gate }
 import ./state { database }
 import ./traffic { LiveTraffic, Traffic }
+import ./tuner
 
 fn add_routes(edit router: http.Router<()>) {
   commands.add_routes(edit router)
   controls.add_routes(edit router)
+  router.background(tuner.run)
   router.health("/healthz", () => true)
 }
 

@@ -45,3 +45,13 @@ pub fn burst(commands: Size, delay: Duration) -> List<Reply> {
 }
 
 pub fn patch_settings(body: Str) -> Reply { anonymous().patch("/settings", body) }
+
+pub fn status() -> Reply { anonymous().get("/status") }
+
+pub fn depth() -> Int { status().int_at("depth") }
+
+// Starts a window of a second at this depth, with a target of 100 ms and bounds of 1 and 64.
+pub fn start_at_depth(depth: Int) {
+  expect patch_settings("\{\"floor\":{depth},\"target_us\":100000\}").status() == 200
+  expect patch_settings(`{"floor":1}`).status() == 200
+}

@@ -2,17 +2,66 @@
 // do little more than call the gate and wake the tasks that it affects.
 must only panic explicitly
 
+import json { Json }
 import tasks
-import ./gate { Gate, Ticket }
+import ./gate { Gate, Plan, Ticket }
+import ./latencies { Sample, Summary }
+import ./tuning { Depth, Settings }
 
-pub locked port Traffic = LiveTraffic { arrive, is_in_flight, leave }
+pub locked port Traffic = LiveTraffic {
+  arrive,
+  is_in_flight,
+  record,
+  leave,
+  collect,
+  end_window,
+  configure,
+  settle,
+  window_left,
+  has_work,
+  status,
+  show_recent,
+}
 
-pub type LiveTraffic { gate: Gate, last_ticket: Ticket = 0 }
+pub type LiveTraffic {
+  gate: Gate,
+  last_ticket: Ticket = 0,
+  uncollected: List<Sample> = [],
+  recent: Summary = Summary {},
+}
+
+// The samples that came since the last batch. Any later sample finishes at `now` or after it.
+pub data Batch {
+  samples: List<Sample>,
+  now: MonotonicTime,
+  window_start: MonotonicTime,
+  window: Duration,
+}
+
+// A plan that has been carried out.
+pub data Step { depth_before: Depth, plan: Plan }
+
+pub data Status {
+  depth: Depth,
+  next_depth: Depth?,  // It's set while a change waits for commands to finish.
+  in_flight: Size,
+  waiting: Size,
+  recent: Summary,     // The sliding window.
+  settings: Settings,  // Those in force.
+}
+
+pub Status is Json { writes_null = true }
 
 // A command's place, in line or in flight. It's given up however its request ends.
 pub unique type Place { ticket: Ticket } cleanup Traffic.leave(ticket)
 
 const admitted = tasks.Notify.new()
+
+// It's woken each time that a plan is carried out.
+pub const settled = tasks.Notify.new()
+
+// Wake this when `has_work` may have become true.
+pub const work_added = tasks.Notify.new()
 
 pub fn LiveTraffic.new(take gate: Gate) -> LiveTraffic { LiveTraffic { gate } }
 
@@ -24,7 +73,61 @@ fn LiveTraffic.arrive(edit self) -> Place {
 
 fn LiveTraffic.is_in_flight(self, ticket: Ticket) -> Bool { @gate.in_flight.has(ticket) }
 
-fn LiveTraffic.leave(edit self, ticket: Ticket) { wake(@gate.leave(ticket)) }
+// The clock is read under the lock, so the samples are in order.
+fn LiveTraffic.record(edit self, latency_us: Int, succeeded: Bool) {
+  if @gate.settings.is_sample(latency_us, succeeded) {
+    @uncollected.push(Sample { finished: Clock.monotonic(), latency_us })
+  }
+}
+
+fn LiveTraffic.leave(edit self, ticket: Ticket) {
+  wake(@gate.leave(ticket))
+  if @gate.plan is not none and @gate.can_settle(Clock.monotonic()) { work_added.wake_all() }
+}
+
+fn LiveTraffic.collect(edit self) -> Batch {
+  Batch {
+    samples: replace(edit @uncollected, []),
+    now: Clock.monotonic(),
+    window_start: @gate.window_start,
+    window: @gate.settings.window(),
+  }
+}
+
+fn LiveTraffic.end_window(edit self, now: MonotonicTime, window: Summary) {
+  @gate.end_window(now, window)
+}
+
+fn LiveTraffic.configure(edit self, settings: Settings) { @gate.configure(settings) }
+
+fn LiveTraffic.settle(edit self) -> Step? {
+  now = Clock.monotonic()
+  if not @gate.can_settle(now) { return none }
+  step = Step { depth_before: @gate.depth, plan: try @gate.plan }
+  wake(@gate.settle(now))
+  settled.wake_all()
+  step
+}
+
+fn LiveTraffic.window_left(self, now: MonotonicTime) -> Duration? { @gate.window_left(now) }
+
+// Whether `settle` would do something, or `configure` would with these settings.
+fn LiveTraffic.has_work(self, saved: Settings) -> Bool {
+  @gate.can_settle(Clock.monotonic()) or @gate.would_adopt(saved)
+}
+
+fn LiveTraffic.status(self) -> Status {
+  Status {
+    depth: @gate.depth,
+    next_depth: @gate.plan?.depth,
+    in_flight: @gate.in_flight.size,
+    waiting: @gate.waiting.size,
+    recent: @recent,
+    settings: @gate.settings,
+  }
+}
+
+fn LiveTraffic.show_recent(edit self, recent: Summary) { @recent = recent }
 
 fn wake(tickets: [Ticket]) {
   for ticket in tickets { admitted.derive(ticket).wake_all() }

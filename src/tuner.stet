@@ -1,0 +1,58 @@
+// The one task that changes the depth. It ends each window, and brings saved settings into force.
+import cores
+import logging
+import tasks
+import ./latencies { Latencies, Summary }
+import ./state { database }
+import ./traffic { Step, Traffic }
+
+// The sliding p99 that engineers see is worked out at least this often.
+const refresh_interval = 500ms
+
+pub fn run() {
+  var latencies = Latencies()
+  while not tasks.is_canceled() {
+    tune(edit latencies)
+    pause = min(Traffic.window_left(Clock.monotonic()) else refresh_interval, refresh_interval)
+    _ = traffic.work_added.wait_until(pause, () => Traffic.has_work(database.state().settings))
+  }
+}
+
+fn tune(edit latencies: Latencies) {
+  Traffic.configure(database.state().settings)
+
+  batch = Traffic.collect()
+  sliding_start = batch.now - batch.window
+  latencies.add(batch.samples)
+  latencies.forget_before(min(batch.window_start, sliding_start))
+
+  if Traffic.window_left(batch.now) == 0s {
+    window = summarize(latencies, batch.window_start, batch.now) else return
+    Traffic.end_window(batch.now, window)
+  }
+
+  if Traffic.settle() is some(step) { log(step) }
+  if summarize(latencies, sliding_start, batch.now) is some(recent) { Traffic.show_recent(recent) }
+}
+
+// Sorting on this core would add to the latency of the commands that it serves. Returns none at
+// shutdown.
+fn summarize(latencies: Latencies, start: MonotonicTime, end: MonotonicTime) -> Summary? {
+  cores.compute(() => latencies.summary(start, end))
+}
+
+fn log(step: Step) {
+  if step.plan.depth == step.depth_before { return }
+  depths: List<(LogLine, Int)> = [("from", step.depth_before), ("to", step.plan.depth)]
+  if step.plan.window is some(Summary { samples, p99_us: some(p99_us) }) {
+    target_us = step.plan.settings.target_us
+    reasons: List<(LogLine, Int)> = [
+      ("p99_us", p99_us),
+      ("target_us", target_us),
+      ("samples", samples),
+    ]
+    logging.log(:info, "depth changed", numbers: depths + reasons)
+  } else {
+    logging.log(:info, "depth moved inside new bounds", numbers: depths)
+  }
+}

@@ -1,0 +1,129 @@
+import tasks
+import server/scenarios { Peers, checkpoint, set_peer, wait }
+import ./rig {
+  FakeDevice, burst, command, depth, patch_settings, send, start_at_depth, status, with_server,
+}
+
+with scenarios, Peers = FakeDevice {}
+
+test "a fast window adds one, and an empty one adds nothing" {
+  with_server(() => {
+    start_at_depth(4)
+    since = checkpoint()
+    _ = burst(10, 10ms)
+    expect depth() == 4
+    wait(5s)
+    expect depth() == 5
+    expect since.was_logged("depth changed from=4 to=5 p99_us=")
+    expect since.was_logged("target_us=100000 samples=10")
+  })
+}
+
+test "a window full of slow commands is one cut" {
+  with_server(() => {
+    start_at_depth(16)
+    since = checkpoint()
+    _ = burst(32, 200ms)
+    wait(5s)
+    expect depth() == 8
+    expect since.log_lines().count(line => line.contains("depth changed")) == 1
+  })
+}
+
+test "time in line isn't latency" {
+  with_server(() => {
+    start_at_depth(1)
+    _ = burst(8, 50ms)
+    wait(1s)
+    expect depth() == 2
+  })
+}
+
+test "quick failures don't raise the depth, and a timeout cuts it" {
+  with_server(() => {
+    start_at_depth(8)
+    _ = send(command(1ms, status: 503))
+    set_peer("device", :down)
+    _ = send(command(1ms))
+    wait(2s)
+    expect depth() == 8
+
+    set_peer("device", :stall)
+    _ = send(command(1ms))
+    wait(2s)
+    expect depth() == 4
+  })
+}
+
+test "a latency stays in the sliding window for one window" {
+  with_server(() => {
+    expect patch_settings(`{"window_ms":4000}`).status() == 200
+    wait(3s)
+    _ = send(command(200ms))
+    wait(3s)  // The window that it finished in has ended.
+    expect status().int_at("recent.samples") == 1
+    expect 200_000 <= status().int_at("recent.p99_us") < 250_000
+    wait(2s)
+    expect status().json_at("recent") == `{"samples":0,"p99_us":null}`
+  })
+}
+
+test "a cut waits for the commands in flight, and sends no more meanwhile" {
+  with_server(() => {
+    start_at_depth(4)
+    _ = send(command(200ms))
+    _ = tasks.all(
+      () => burst(6, 3s),
+      () => {
+        wait(2s)
+        waiting = status()
+        expect waiting.int_at("depth") == 4 and waiting.int_at("next_depth") == 2
+        expect waiting.int_at("in_flight") == 4 and waiting.int_at("waiting") == 2
+        wait(1.5s)
+        expect depth() == 2 and status().int_at("in_flight") == 2
+      },
+    )
+  })
+}
+
+test "a lower ceiling is accepted at once, and in force when the commands in flight fit" {
+  with_server(() => {
+    start_at_depth(4)
+    _ = tasks.all(
+      () => burst(4, 8s),
+      () => {
+        wait(500ms)
+        expect patch_settings(`{"ceiling":2}`).status() == 202
+        expect depth() == 4 and status().int_at("settings.ceiling") == 64
+      },
+    )
+
+    expect depth() == 2 and status().int_at("settings.ceiling") == 2
+  })
+}
+
+test "while clients and engineers act at once, the commands in flight fit the depth and its bounds" {
+  with_server(() => {
+    start_at_depth(4)
+    changes: [Str] = [`{"window_ms":100}`, `{"ceiling":3}`, `{"floor":2}`]
+    _ = simulate(
+      only: [],
+      () => tasks.all(
+        () => { expect burst(10, 150ms).all(reply => reply.status() == 200) },
+        () => {
+          expect tasks.map(changes, body => patch_settings(body).status()) == [200, 200, 200]
+        },
+        () => for _ in 0..8 {
+          now = status()
+          expect now.int_at("in_flight") <= now.int_at("depth")
+          expect now.int_at("settings.floor")
+            <= now.int_at("depth")
+            <= now.int_at("settings.ceiling")
+          wait(70ms)
+        },
+      ),
+    )
+
+    expect depth() == 2 and Peers.most_at_once <= 4
+  })
+}
