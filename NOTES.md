@@ -32,3 +32,6 @@
 - No window runs while a cut waits for commands to finish. The next begins when the cut lands.
 - New settings drop the window that's running and begin another. If the depth is outside the new
   bounds it moves to the nearer one, and that doesn't count as a cut.
+- History has an entry for each window with samples and for each change of settings, and keeps the
+  newest 100,000. If the disk fails, tuning goes on, and the log says that entries were lost.
+- The first run starts at the floor, and a later one at the depth of the newest history entry.

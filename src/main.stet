@@ -14,6 +14,7 @@ import ./commands
 import ./controls
 import ./device { Device }
 import ./gate { Gate }
+import ./history
 import ./state { database }
 import ./traffic { LiveTraffic, Traffic }
 import ./tuner
@@ -21,6 +22,7 @@ import ./tuner
 fn add_routes(edit router: http.Router<()>) {
   commands.add_routes(edit router)
   controls.add_routes(edit router)
+  history.add_routes(edit router)
   router.background(tuner.run)
   router.health("/healthz", () => true)
 }
@@ -37,9 +39,8 @@ fn main() {
   // Check the settings first, since opening the data may upgrade it, and that can't be undone.
   http_config.validate(host)
   with saved_state.Store = database.open() {
-    saved = database.state().settings
-    with Traffic = LiveTraffic(Gate(saved, saved.floor, Clock.monotonic())),
-        settings.Given = settings.give(device) {
+    gate = Gate(database.state().settings, history.last_depth(database.state()), Clock.monotonic())
+    with Traffic = LiveTraffic(gate), settings.Given = settings.give(device) {
       cores.each(config.core_count(port), _ => serve(host, port, http_config))
     }
   }

@@ -1,17 +1,39 @@
 // The stored data. Each change is synced to disk before its response is sent.
+import json { Json }
 import server/saved_state { Tx }
 import server/store
-import ./tuning { Settings }
+import ./latencies { Summary }
+import ./tuning { Depth, Settings }
 
-pub type State { pub settings: Settings = Settings {} }
+// The end of a window that had samples, or new settings coming into force.
+pub data Entry {
+  at: Moment,
+  depth_before: Depth,
+  depth: Depth,
+  target_us: Int,
+  window: Summary?,  // It's none for new settings.
+}
+
+pub Entry is Json { writes_null = true }
+
+pub type State {
+  pub settings: Settings = Settings {},
+  pub history: store.Table<Int, Entry> = store.Table(),  // numbered from 1, oldest first
+}
 
 pub State is store.Tables
 
 pub const database = saved_state.Database<State>.new()
 
 pub State is saved_state.Stored {
-  fn rules(_before: State, after: State, edit _tx: Tx) {
+  fn rules(before: State, after: State, edit tx: Tx) {
     // The settings' own type keeps them valid.
-    State { settings: _ } = after
+    State { settings: _, history } = after
+
+    none_edited = history.all_changes(before.history, (_, old_entry, new_entry) => {
+      old_entry is none or new_entry is none
+    })
+
+    tx.guard_rule("history is never rewritten", none_edited)
   }
 }

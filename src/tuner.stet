@@ -1,24 +1,44 @@
 // The one task that changes the depth. It ends each window, and brings saved settings into force.
 import cores
 import logging
+import queue
 import tasks
+import ./history
 import ./latencies { Latencies, Summary }
-import ./state { database }
+import ./state { database, Entry }
 import ./traffic { Step, Traffic }
 
 // The sliding p99 that engineers see is worked out at least this often.
 const refresh_interval = 500ms
 
+const max_unsaved_entries = 10_000
+
+// History is saved by a second task, so that a slow disk can't hold up a cut.
 pub fn run() {
+  _ = queue.Queue<Entry>.new(max_unsaved_entries).with_handle(
+    unsaved => tasks.all(
+      () => keep_tuning(entry => {
+        if not queue.try_put(unsaved, entry) {
+          logging.warn("the disk is too slow, so history has a gap")
+        }
+      }),
+      () => while queue.pop_many(unsaved, max_unsaved_entries) is :ok(entries) {
+        history.save(entries)
+      },
+    )
+  )
+}
+
+fn keep_tuning(record: fn(Entry)) {
   var latencies = Latencies()
   while not tasks.is_canceled() {
-    tune(edit latencies)
+    tune(edit latencies, record)
     pause = min(Traffic.window_left(Clock.monotonic()) else refresh_interval, refresh_interval)
     _ = traffic.work_added.wait_until(pause, () => Traffic.has_work(database.state().settings))
   }
 }
 
-fn tune(edit latencies: Latencies) {
+fn tune(edit latencies: Latencies, record: fn(Entry)) {
   Traffic.configure(database.state().settings)
 
   batch = Traffic.collect()
@@ -31,7 +51,12 @@ fn tune(edit latencies: Latencies) {
     Traffic.end_window(batch.now, window)
   }
 
-  if Traffic.settle() is some(step) { log(step) }
+  if Traffic.settle() is some(step) {
+    log(step)
+    is_idle = step.plan.window?.samples == 0
+    if not is_idle { record(entry_for(step)) }
+  }
+
   if summarize(latencies, sliding_start, batch.now) is some(recent) { Traffic.show_recent(recent) }
 }
 
@@ -39,6 +64,16 @@ fn tune(edit latencies: Latencies) {
 // shutdown.
 fn summarize(latencies: Latencies, start: MonotonicTime, end: MonotonicTime) -> Summary? {
   cores.compute(() => latencies.summary(start, end))
+}
+
+fn entry_for(step: Step) -> Entry {
+  Entry {
+    at: Clock.now(),
+    depth_before: step.depth_before,
+    depth: step.plan.depth,
+    target_us: step.plan.settings.target_us,
+    window: step.plan.window,
+  }
 }
 
 fn log(step: Step) {

@@ -1,0 +1,81 @@
+import server/saved_state
+import server/scenarios { Peers, anonymous, checkpoint, power_loss, set_disk_fault, start, wait }
+import ./rig { FakeDevice, burst, depth, patch_settings, start_at_depth, with_server }
+
+with scenarios, Peers = FakeDevice {}
+
+fn entry(depth: Depth) -> Entry {
+  Entry { at: Moment.epoch(), depth_before: 1, depth, target_us: 1, window: none }
+}
+
+// Sends two commands that take this long, and lets their window end.
+fn run_window(latency: Duration) {
+  _ = burst(2, latency)
+  wait(1s)
+}
+
+test "only the newest entries are kept" {
+  var state = State {}
+  for reached in 1..=5 { append(edit state, entry(reached), keep: 3) }
+  expect state.history.all().keys() == [3, 4, 5] and last_depth(state) == 5
+}
+
+test "an entry can't be rewritten" {
+  var before = State {}
+  append(edit before, entry(1), keep: 3)
+  var after = copy before, tx = saved_state.fake_tx("", Moment.epoch())
+  after.history.put(1, entry(2))
+  saved_state.run_rules(before, after, edit tx)
+  expect tx.broken_rule is not none
+}
+
+test "history has the settings and the busy windows, newest first, in pages" {
+  with_server(() => {
+    start_at_depth(7)
+    run_window(10ms)
+    run_window(200ms)
+    wait(5s)
+
+    page = anonymous().get("/history?limit=2")
+    expect page.int_at("entries.0.depth_before") == 8 and page.int_at("entries.0.depth") == 4
+    expect page.int_at("entries.0.window.samples") == 2
+    expect page.int_at("entries.0.window.p99_us") >= 200_000
+    expect page.int_at("entries.0.target_us") == 100_000
+    expect page.int_at("entries.1.depth") == 8
+
+    rest = anonymous().get("/history?from={page.text_at("next")}")
+    expect rest.int_at("entries.size") == 2 and rest.json_at("entries.0.window") == "null"
+  })
+}
+
+test "after a power loss, tuning goes on from the depth that it had reached" {
+  with_server(() => {
+    start_at_depth(7)
+    run_window(10ms)
+    power_loss()
+    start([])
+    expect depth() == 8
+  })
+}
+
+test "whatever fails as the ceiling is lowered, the depth is within the saved bounds" {
+  with_server(() => {
+    start_at_depth(7)
+    reply = simulate(() => patch_settings(`{"ceiling":3}`))
+    wait(1s)
+    ceiling = anonymous().get("/settings").int_at("ceiling")
+    if reply.end is :status(200 | 202) { expect ceiling == 3 }
+    expect depth() == min(ceiling, 7)
+  })
+}
+
+test "a full or slow disk doesn't hold up a cut" {
+  with_server(() => {
+    start_at_depth(16)
+    set_disk_fault(each(:full, :slow(20s)))
+    run_window(200ms)
+    run_window(200ms)
+    expect depth() == 4
+    set_disk_fault(:ok)
+  })
+}
