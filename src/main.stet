@@ -12,6 +12,7 @@ import server/http
 import server/saved_state
 import ./commands
 import ./controls
+import ./dashboard
 import ./device { Device }
 import ./gate { Gate }
 import ./history
@@ -22,6 +23,7 @@ import ./tuner
 fn add_routes(edit router: http.Router<()>) {
   commands.add_routes(edit router)
   controls.add_routes(edit router)
+  dashboard.add_routes(edit router)
   history.add_routes(edit router)
   router.background(tuner.run)
   router.health("/healthz", () => true)

@@ -43,9 +43,10 @@ pub data Step { depth_before: Depth, plan: Plan }
 
 pub data Status {
   depth: Depth,
-  next_depth: Depth?,  // It's set while a change waits for commands to finish.
+  next_depth: Depth?,  // It's set while a lower depth waits for commands to finish.
   in_flight: Size,
   waiting: Size,
+  received: Int,       // How many commands have come since the server started.
   recent: Summary,     // The sliding window.
   settings: Settings,  // Those in force.
 }
@@ -119,9 +120,14 @@ fn LiveTraffic.has_work(self, saved: Settings) -> Bool {
 fn LiveTraffic.status(self) -> Status {
   Status {
     depth: @gate.depth,
-    next_depth: @gate.plan?.depth,
+    next_depth: if @gate.plan is some(plan) and plan.depth < @gate.depth {
+      plan.depth
+    } else {
+      none
+    },
     in_flight: @gate.in_flight.size,
     waiting: @gate.waiting.size,
+    received: @last_ticket,
     recent: @recent,
     settings: @gate.settings,
   }
