@@ -1,12 +1,28 @@
 // The engineer's live view.
+import markup
 import server/http { Anyone, Request }
+import server/page
 import server/updates
 import server/verbs { Verbs }
 import ./history
 import ./state { database }
 import ./traffic { Traffic }
+import ./view
 
-pub fn add_routes(edit router: http.Router<()>) { router.stream("GET /events", watch) }
+const script: Literal = embed "live.js"
+const charted_entries = 120
+
+pub fn add_routes(edit router: http.Router<()>) {
+  router.read("GET /", (_: Anyone) => page.html(200, view.page(panel(), database.state().settings)))
+  router.read("GET /panel", (_: Anyone) => page.html(200, panel()))
+  router.read("GET /live.js", (_: Anyone) => http.asset("text/javascript", script))
+  router.stream("GET /events", watch)
+}
+
+fn panel() -> Html {
+  newest = database.state().history.all().reversed().limit(charted_entries).values()
+  view.panel(Traffic.status(), newest.reversed())
+}
 
 // Sends `changed` as soon as a history entry is saved, and within a second of any other change. A
 // change that's undone between two checks still sends one, since it adds an entry or a command.

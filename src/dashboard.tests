@@ -26,3 +26,14 @@ test "a watcher hears of latency before its window ends" {
     expect anonymous().get("/status").int_at("recent.samples") == 1
   })
 }
+
+test "the page shows the depth and the settings, and loads its script" {
+  with_server(() => {
+    expect anonymous().get("/").contains("<dt>Depth</dt><dd>1</dd>")
+    start_at_depth(7)
+    home = anonymous().get("/")
+    expect home.contains(`name="target_us" value="100000"`) and home.contains(`src="/live.js"`)
+    expect anonymous().get("/panel").contains("<dt>Depth</dt><dd>7</dd>")
+    expect anonymous().get("/live.js").contains("EventSource")
+  })
+}

@@ -1,0 +1,49 @@
+const element = (id) => document.getElementById(id);
+
+// One fetch runs at a time, so an old panel can't replace a newer one.
+let isStale = false;
+let isFetching = false;
+
+async function refresh() {
+  isStale = true;
+  if (isFetching) return;
+  isFetching = true;
+  while (isStale) {
+    isStale = false;
+    try {
+      const response = await fetch("/panel");
+      if (!response.ok) throw new Error(response.statusText);
+      element("panel").innerHTML = await response.text();
+      element("offline").hidden = true;
+    } catch {
+      element("offline").hidden = false;
+      isStale = true;
+    }
+    await new Promise((resume) => setTimeout(resume, 250));
+  }
+  isFetching = false;
+}
+
+const events = new EventSource("/events");
+events.addEventListener("changed", refresh);
+events.addEventListener("error", () => (element("offline").hidden = false));
+
+// Only edited fields are sent, so this doesn't undo what another engineer has set.
+async function apply(inputs) {
+  const edited = inputs.filter((input) => input.value !== input.defaultValue);
+  const response = await fetch("/settings", {
+    method: "PATCH",
+    headers: { "content-type": "application/json" },
+    body: JSON.stringify(Object.fromEntries(edited.map((input) => [input.name, Number(input.value)]))),
+  });
+  const reply = await response.json();
+  if (!response.ok) return reply.message;
+  for (const input of inputs) input.value = input.defaultValue = reply[input.name];
+  return response.status === 202 ? "Saved, and waiting for commands to finish." : "In force.";
+}
+
+element("settings").addEventListener("submit", async (event) => {
+  event.preventDefault();
+  const inputs = [...event.target.querySelectorAll("input")];
+  element("outcome").textContent = await apply(inputs).catch(() => "The server didn't answer.");
+});

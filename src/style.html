@@ -1,0 +1,10 @@
+<style>
+  body { font: 16px system-ui, sans-serif; max-width: 52rem; margin: 2rem auto; padding: 0 1rem; }
+  h2 { font-size: 1rem; margin: 1.5rem 0 0.5rem; }
+  dl, form { display: flex; flex-wrap: wrap; gap: 1rem 2rem; align-items: end; }
+  dt, label { font-size: 0.85rem; color: #555; }
+  dd { margin: 0; min-width: 5rem; font-size: 1.75rem; font-variant-numeric: tabular-nums; }
+  input { display: block; width: 6rem; font: inherit; padding: 0.3rem; }
+  button { font: inherit; padding: 0.3rem 1rem; }
+  #offline { color: #b91c1c; }
+</style>
