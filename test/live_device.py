@@ -1,0 +1,128 @@
+#!/usr/bin/env python3
+"""Runs the built proxy between real clients and a device that slows down as its queue grows."""
+import base64
+import http.client
+import http.server
+import json
+import os
+import subprocess
+import threading
+import time
+from concurrent.futures import ThreadPoolExecutor
+
+PORT = int(os.environ["PORT"])
+KNEE = 6  # The device is quick with this many commands at once, and slow with more.
+CEILING = 12
+MAX_COMMAND = 2_000_000
+
+
+class Device(http.server.BaseHTTPRequestHandler):
+    protocol_version = "HTTP/1.1"
+    disable_nagle_algorithm = True
+    lock = threading.Lock()
+    busy = 0
+    most_busy = 0
+
+    def do_POST(self):
+        body = self.rfile.read(int(self.headers["content-length"]))
+        with Device.lock:
+            Device.busy += 1
+            Device.most_busy = max(Device.most_busy, Device.busy)
+            is_overloaded = Device.busy > KNEE
+        time.sleep(0.3 if is_overloaded else 0.01)
+        with Device.lock:
+            Device.busy -= 1
+        self.send_response(200)
+        self.send_header("content-type", "application/json")
+        self.send_header("content-length", str(len(body)))
+        self.end_headers()
+        self.wfile.write(body)
+
+    def log_message(self, *_):
+        pass
+
+
+def call(method, path, body=None):
+    connection = http.client.HTTPConnection("127.0.0.1", PORT, timeout=60)
+    try:
+        connection.request(method, path, body, {"content-type": "application/json"})
+        reply = connection.getresponse()
+        return reply.status, reply.read()
+    finally:
+        connection.close()
+
+
+def get(path):
+    status, body = call("GET", path)
+    assert status == 200, (path, status, body)
+    return json.loads(body)
+
+
+def send_until(stop, client):
+    command = json.dumps({"op": "read", "lba": client}).encode()
+    while not stop.is_set():
+        assert call("POST", "/commands", command) == (200, command)
+
+
+def windows():
+    return [entry for entry in reversed(get("/history?limit=1000")["entries"]) if entry["window"]]
+
+
+def has_raised_and_cut():
+    changes = [entry["depth"] - entry["depth_before"] for entry in windows()]
+    return sum(change > 0 for change in changes) >= 6 and sum(change < 0 for change in changes) >= 2
+
+
+def test_tuning():
+    settings = {"target_us": 250_000, "ceiling": CEILING, "window_ms": 200}
+    assert call("PATCH", "/settings", json.dumps(settings))[0] == 200
+    stop = threading.Event()
+    deadline = time.monotonic() + 40
+    with ThreadPoolExecutor(24) as pool:
+        clients = [pool.submit(send_until, stop, client) for client in range(24)]
+        try:
+            while not has_raised_and_cut():
+                assert time.monotonic() < deadline, windows()
+                status = get("/status")
+                assert status["in_flight"] <= status["depth"] <= CEILING, status
+                time.sleep(0.02)
+        finally:
+            stop.set()
+        for client in clients:
+            client.result()
+
+    time.sleep(1)  # The last window has to end and be saved.
+    for entry in windows():
+        before, p99 = entry["depth_before"], entry["window"]["p99_us"]
+        if p99 < entry["target_us"]:
+            assert entry["depth"] == min(before + 1, CEILING), entry
+        elif p99 > entry["target_us"]:
+            assert entry["depth"] == max(before // 2, 1), entry
+    assert KNEE < Device.most_busy <= max(entry["depth"] for entry in windows()), Device.most_busy
+
+
+def test_largest_commands():
+    data = base64.b64encode(os.urandom(1_499_000)).decode()
+    command = json.dumps({"op": "write", "lba": 0, "data": data}).encode().ljust(MAX_COMMAND)
+    with ThreadPoolExecutor(16) as pool:
+        for reply in pool.map(lambda _: call("POST", "/commands", command), range(16)):
+            assert reply == (200, command), reply[0]
+    assert call("POST", "/commands", command + b" ")[0] == 413
+
+
+def main():
+    http.server.ThreadingHTTPServer.request_queue_size = 64
+    device = http.server.ThreadingHTTPServer(("127.0.0.1", 0), Device)
+    threading.Thread(target=device.serve_forever, daemon=True).start()
+    environment = {**os.environ, "DEVICE_URL": f"http://127.0.0.1:{device.server_port}/nvme0"}
+    proxy = subprocess.Popen([os.environ["PROGRAM"]], env=environment, stdout=subprocess.PIPE)
+    try:
+        assert proxy.stdout.readline().startswith(b"ready")
+        test_tuning()
+        test_largest_commands()
+    finally:
+        proxy.terminate()
+    assert proxy.wait(15) == 0
+
+
+main()
