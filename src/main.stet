@@ -19,6 +19,7 @@ import ./history
 import ./state { database }
 import ./traffic { LiveTraffic, Traffic }
 import ./tuner
+import ./tuning
 
 fn add_routes(edit router: http.Router<()>) {
   commands.add_routes(edit router)
@@ -49,7 +50,8 @@ fn main() {
 }
 
 fn serve(host: Host, port: net.Port, http_config: http.Config) {
-  with Http = client.new_pool() {
+  // Opening a connection counts toward latency, so keep one for every command of the deepest queue.
+  with Http = client.new_pool(max_idle: tuning.max_depth) {
     http.serve(
       host,
       port,
