@@ -29,6 +29,10 @@ pub type Gate {
 }
   claim @in_flight.size <= @depth
   claim @settings.floor <= @depth <= @settings.ceiling
+  // Room is never made by forgetting a command that's still at the device.
+  claim every method except [leave] {
+    every ticket in old @in_flight { @in_flight.has(ticket) }
+  }
   // No command waits while there's room for it.
   claim @waiting.is_empty() or @in_flight.size >= limit(@depth, @plan)
   claim if @plan is some(plan) {
@@ -48,8 +52,6 @@ pub fn Gate.new(settings: Settings, depth: Depth, now: MonotonicTime) -> Gate {
 
 // Puts a command in flight if there's room, and otherwise at the back of the line.
 pub fn Gate.arrive(edit self, ticket: Ticket) {
-  claim every other in old @in_flight { @in_flight.has(other) }
-
   has_room = @in_flight.size < limit(@depth, @plan)
   if has_room { @in_flight.add(ticket) } else { @waiting.push_back(ticket) }
 }
@@ -97,7 +99,6 @@ pub fn Gate.can_settle(self, now: MonotonicTime) -> Bool {
 // Carries out the plan if it can, and starts the next window. Returns the commands that then go.
 pub fn Gate.settle(edit self, now: MonotonicTime) -> List<Ticket> {
   claim if (old self).can_settle(now) { old @plan is some(plan) and @depth == plan.depth }
-  claim every ticket in old @in_flight { @in_flight.has(ticket) }
 
   // A cut takes a whole window, and starts a new one.
   claim if @depth < old @depth and @settings == old @settings {

@@ -25,7 +25,11 @@ pub fn Settings.allows(self, depth: Int) -> Bool { @floor <= depth <= @ceiling }
 
 pub fn Settings.nearest_depth(self, depth: Depth) -> Depth { depth.clamp(@floor, @ceiling) }
 
-pub fn Settings.window(self) -> Duration { Duration.from_ms(@window_ms) }
+pub fn Settings.window(self) -> Duration {
+  claim result.micros() == @window_ms * 1000
+
+  Duration.from_ms(@window_ms)
+}
 
 // Returns the depth that follows a window with this p99, which is none if it had no samples.
 pub fn Settings.next_depth(self, depth: Depth, p99_us: Int?) -> Depth {
