@@ -8,6 +8,8 @@
   the depth in one step when enough have finished. A lower ceiling waits in the same way.
 - **Is a window a time or a count?** We take it as a time, since SPEC.md has any number of commands
   finishing in one.
+- **Should a slow command that was sent before a cut count after it?** We count it in the window
+  that it finishes in. So one spell of overload can cut the depth in two windows running.
 
 ## Rules that must always hold
 1. The device never has more of our commands in flight than the current depth.
@@ -31,7 +33,8 @@
 - A cut rounds down. A window with no samples, or with a p99 exactly on the target, changes nothing.
 - No window runs while a cut waits for commands to finish. The next begins when the cut lands.
 - New settings drop the window that's running and begin another. If the depth is outside the new
-  bounds it moves to the nearer one, and that doesn't count as a cut.
+  bounds it moves to the nearer one, and that doesn't count as a cut. Settings that are still
+  waiting for commands to finish are replaced by newer ones.
 - History has an entry for each window with samples and for each change of settings, and keeps the
   newest 100,000. If the disk fails, tuning goes on, and the log says that entries were lost.
 - The first run starts at the floor, and a later one at the depth of the newest history entry.

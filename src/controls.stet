@@ -29,7 +29,7 @@ fn change(_: Anyone<NoLimit>, request: Request, patch: http.Patch<Settings>) -> 
 
   traffic.work_added.wake_all()
   is_in_force = traffic.settled.wait_until(max_wait_for_settings, () => {
-    Traffic.status().settings == database.state().settings
+    Traffic.has_settled_on(database.state().settings)
   })
 
   if is_in_force { saved } else { http.json_of(202, database.state().settings) }

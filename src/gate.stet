@@ -38,7 +38,7 @@ pub type Gate {
   claim if @plan is some(plan) {
     plan.settings.allows(plan.depth) and plan.due >= @window_start
   }
-  claim if @plan is some(plan) and plan.settings == @settings {
+  claim if @plan is some(plan) and plan.depth < @depth and plan.settings == @settings {
     plan.due - @window_start >= @settings.window()
   }
   // With the claim on `settle`, these keep any two cuts a whole window apart.
@@ -82,14 +82,20 @@ pub fn Gate.end_window(edit self, now: MonotonicTime, window: Summary) {
   @plan = Plan { depth, settings: @settings, window, due: now }
 }
 
-// Whether `configure` would make a plan. An earlier plan has to be carried out first.
+// The settings that will be in force once any plan has been carried out.
+pub fn Gate.planned_settings(self) -> Settings { @plan?.settings else @settings }
+
+// Whether `configure` would make a plan. It replaces a plan for other settings, but a window's plan
+// has to be carried out first.
 pub fn Gate.would_adopt(self, settings: Settings) -> Bool {
-  @plan is none and settings != @settings
+  @plan?.window is none and settings != @planned_settings()
 }
 
-pub fn Gate.configure(edit self, settings: Settings) {
-  if not @would_adopt(settings) { return }
+// Returns any commands that only the replaced plan was holding back.
+pub fn Gate.configure(edit self, settings: Settings) -> List<Ticket> {
+  if not @would_adopt(settings) { return [] }
   @plan = Plan { depth: settings.nearest_depth(@depth), settings, window: none, due: @window_start }
+  admit(edit @in_flight, edit @waiting, limit(@depth, @plan))
 }
 
 pub fn Gate.can_settle(self, now: MonotonicTime) -> Bool {

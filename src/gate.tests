@@ -68,7 +68,7 @@ test "a second cut waits for a whole window after the first has landed" {
 
 test "a lower ceiling comes into force with its depth, once the commands in flight fit" {
   var gate = busy_gate(depth: 3, commands: 4)
-  gate.configure(Settings { ..usual, ceiling: 2 })
+  expect gate.configure(Settings { ..usual, ceiling: 2 }) == []
   expect gate.settle(at(1ms)) == [] and gate.depth == 3 and gate.settings == usual
   expect gate.leave(1) == [] and gate.settle(at(2ms)) == []
   expect gate.depth == 2 and gate.settings.ceiling == 2 and gate.window_start == at(2ms)
@@ -76,6 +76,17 @@ test "a lower ceiling comes into force with its depth, once the commands in flig
 
 test "a higher floor lets commands go" {
   var gate = busy_gate(depth: 1, commands: 4)
-  gate.configure(Settings { ..usual, floor: 3 })
+  expect gate.configure(Settings { ..usual, floor: 3 }) == []
   expect gate.settle(at(1ms)) == [2, 3]
+}
+
+test "newer settings replace those that are waiting, but not a cut" {
+  var gate = busy_gate(depth: 3, commands: 4)
+  _ = gate.configure(Settings { ..usual, ceiling: 1 })
+  expect gate.leave(1) == []
+  expect gate.configure(usual) == [4]
+  expect gate.settle(at(0s)) == [] and gate.depth == 3 and gate.plan is none
+
+  gate.end_window(at(1s), slow)
+  expect gate.configure(Settings { ..usual, ceiling: 9 }) == [] and gate.plan?.depth == 1
 }

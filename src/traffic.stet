@@ -19,6 +19,7 @@ pub locked port Traffic = LiveTraffic {
   settle,
   window_left,
   has_work,
+  has_settled_on,
   status,
   show_recent,
 }
@@ -99,7 +100,7 @@ fn LiveTraffic.end_window(edit self, now: MonotonicTime, window: Summary) {
   @gate.end_window(now, window)
 }
 
-fn LiveTraffic.configure(edit self, settings: Settings) { @gate.configure(settings) }
+fn LiveTraffic.configure(edit self, settings: Settings) { wake(@gate.configure(settings)) }
 
 fn LiveTraffic.settle(edit self) -> Step? {
   now = Clock.monotonic()
@@ -115,6 +116,10 @@ fn LiveTraffic.window_left(self, now: MonotonicTime) -> Duration? { @gate.window
 // Whether `settle` would do something, or `configure` would with these settings.
 fn LiveTraffic.has_work(self, saved: Settings) -> Bool {
   @gate.can_settle(Clock.monotonic()) or @gate.would_adopt(saved)
+}
+
+fn LiveTraffic.has_settled_on(self, saved: Settings) -> Bool {
+  @gate.settings == saved and @gate.planned_settings() == saved
 }
 
 fn LiveTraffic.status(self) -> Status {

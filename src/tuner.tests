@@ -127,3 +127,21 @@ test "while clients and engineers act at once, the commands in flight fit the de
     expect depth() == 2 and Peers.most_at_once <= 4
   })
 }
+
+test "a ceiling that's taken back while it waits never comes into force" {
+  with_server(() => {
+    start_at_depth(4)
+    expect patch_settings(`{"window_ms":60000}`).status() == 200
+    _ = tasks.all(
+      () => burst(4, 8s),
+      () => {
+        wait(500ms)
+        expect patch_settings(`{"ceiling":1}`).status() == 202
+        expect patch_settings(`{"ceiling":64}`).status() == 200
+        expect status().json_at("next_depth") == "null"
+      },
+    )
+
+    expect depth() == 4
+  })
+}
