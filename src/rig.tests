@@ -8,7 +8,7 @@ import ./main
 pub shared type FakeDevice {
   pub received: List<Text> = [],
   pub most_at_once: Int = 0,
-  pub busy_until: List<Moment> = [],
+  pub busy_until: List<MonotonicTime> = [],
 }
 
 pub FakeDevice is Peers {
@@ -17,8 +17,9 @@ pub FakeDevice is Peers {
     @received.push(request.body)
 
     delay_ms = request.int_at("delay_ms")
-    @busy_until.retain(end => end > request.at)
-    @busy_until.push(request.at + delay_ms * 1ms)
+    now = Clock.monotonic()  // A simulation skews the date, so `request.at` can't time a delay.
+    @busy_until.retain(end => end > now)
+    @busy_until.push(now + delay_ms * 1ms)
     @most_at_once = max(@most_at_once, @busy_until.size)
     FakeResponse { status: request.int_at("status"), body: request.body, delay_ms }
   }
