@@ -8,7 +8,21 @@ pub data Sample { finished: MonotonicTime, latency_us: Int }
 pub data Summary { samples: Size = 0, p99_us: Int? = none }
 pub Summary is Json { writes_null = true }
 
-pub type Latencies { samples: Deque<Sample> = Deque() }
+// The latencies of the samples that finished in a window. It leaves out `end` itself, so that no
+// sample is in two windows that meet.
+pub spec fn in_window(samples: [Sample], start: MonotonicTime, end: MonotonicTime) -> [Int] {
+  samples.filter_map(sample => if start <= sample.finished < end {
+    sample.latency_us
+  } else {
+    none
+  })
+}
+
+pub spec fn Summary.describes(self, latencies: [Int]) -> Bool {
+  @samples == latencies.size and percentile.is_p99(@p99_us, latencies)
+}
+
+pub type Latencies { pub readonly samples: Deque<Sample> = Deque() }
 
 pub fn Latencies.new() -> Latencies { Latencies {} }
 
@@ -21,8 +35,15 @@ pub fn Latencies.forget_before(edit self, time: MonotonicTime) {
   while @samples.first() is some(oldest) and oldest.finished < time { @samples.pop_front() }
 }
 
-// Leaves out `end` itself, so that no sample is in two windows that meet.
 pub fn Latencies.summary(self, start: MonotonicTime, end: MonotonicTime) -> Summary {
+  spec window = in_window(@samples.items(), start, end)
+  claim result.describes(window)
+
+  // A window looks slow exactly when over one command in a hundred was, whatever the target is.
+  claim every target: Int {
+    (result.p99_us is some(p99) and p99 > target) == not percentile.covers(window, target)
+  }
+
   inside = @samples.filter_map(sample => {
     if start <= sample.finished < end { sample.latency_us } else { none }
   })

@@ -30,6 +30,16 @@ test "a window full of slow commands is one cut" {
   })
 }
 
+test "one slow command in a hundred doesn't cut the depth, and two do" {
+  (slow_commands, expected) = each((1, 33), (2, 16))
+  with_server(() => {
+    start_at_depth(32)
+    _ = tasks.all(() => burst(slow_commands, 200ms), () => burst(100 - slow_commands, 10ms))
+    wait(2s)
+    expect depth() == expected
+  })
+}
+
 test "time in line isn't latency" {
   with_server(() => {
     start_at_depth(1)
