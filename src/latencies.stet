@@ -28,10 +28,27 @@ pub fn Latencies.new() -> Latencies { Latencies {} }
 
 // Samples have to be added in the order that they finished.
 pub fn Latencies.add(edit self, samples: [Sample]) {
+  claim @samples.items() == old @samples.items() + samples
+
   for sample in samples { @samples.push_back(sample) }
 }
 
+pub spec fn Latencies.starts_from(self, time: MonotonicTime) -> Bool {
+  if @samples.first() is some(oldest) { oldest.finished >= time } else { true }
+}
+
 pub fn Latencies.forget_before(edit self, time: MonotonicTime) {
+  claim @starts_from(time)
+
+  // No window that starts at `time` or later loses a sample.
+  claim every start: MonotonicTime {
+    every end: MonotonicTime {
+      if start >= time {
+        in_window(@samples.items(), start, end) == in_window(old @samples.items(), start, end)
+      }
+    }
+  }
+
   while @samples.first() is some(oldest) and oldest.finished < time { @samples.pop_front() }
 }
 

@@ -30,6 +30,7 @@ pub type LiveTraffic {
   uncollected: List<Sample> = [],
   recent: Summary = Summary {},
 }
+  claim every method except [record, collect] { @uncollected == old @uncollected }
 
 // The samples that came since the last batch. Any later sample finishes at `now` or after it.
 pub data Batch {
@@ -77,6 +78,14 @@ fn LiveTraffic.is_in_flight(self, ticket: Ticket) -> Bool { @gate.in_flight.has(
 
 // The clock is read under the lock, so the samples are in order.
 fn LiveTraffic.record(edit self, latency_us: Int, succeeded: Bool) {
+  claim if succeeded or latency_us > @gate.settings.target_us {
+    any Clock.monotonic() returned finished {
+      @uncollected == old @uncollected + [Sample { finished, latency_us }]
+    }
+  } else {
+    @uncollected == old @uncollected
+  }
+
   if @gate.settings.is_sample(latency_us, succeeded) {
     @uncollected.push(Sample { finished: Clock.monotonic(), latency_us })
   }
@@ -88,6 +97,10 @@ fn LiveTraffic.leave(edit self, ticket: Ticket) {
 }
 
 fn LiveTraffic.collect(edit self) -> Batch {
+  // Each sample is handed over once.
+  claim result.samples == old @uncollected and @uncollected.is_empty()
+  claim result.window_start == @gate.window_start and result.window == @gate.settings.window()
+
   Batch {
     samples: replace(edit @uncollected, []),
     now: Clock.monotonic(),

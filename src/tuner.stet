@@ -4,7 +4,7 @@ import logging
 import queue
 import tasks
 import ./history
-import ./latencies { Latencies, Summary }
+import ./latencies { Latencies, Summary, in_window }
 import ./state { database, Entry }
 import ./traffic { Step, Traffic }
 
@@ -39,6 +39,27 @@ fn keep_tuning(record: fn(Entry)) {
 }
 
 fn tune(edit latencies: Latencies, record: fn(Entry)) {
+  spec kept = old latencies.samples.items()
+
+  // A window is judged by all that finished in it, whether that was collected now or earlier.
+  claim before Traffic.end_window(end, window) {
+    last Traffic.collect returned batch
+      and end == batch.now
+      and window.describes(in_window(kept + batch.samples, batch.window_start, end))
+  } except [record]
+
+  // The running window's samples are kept for the next call, and old ones don't pile up.
+  claim every Traffic.collect() returned batch {
+    every end: MonotonicTime {
+      in_window(latencies.samples.items(), batch.window_start, end)
+        == in_window(kept + batch.samples, batch.window_start, end)
+    }
+  } except [record]
+
+  claim every Traffic.collect() returned batch {
+    latencies.starts_from(min(batch.window_start, batch.now - batch.window))
+  } except [record]
+
   Traffic.configure(database.state().settings)
 
   batch = Traffic.collect()
@@ -63,6 +84,10 @@ fn tune(edit latencies: Latencies, record: fn(Entry)) {
 // Sorting on this core would add to the latency of the commands that it serves. Returns none at
 // shutdown.
 fn summarize(latencies: Latencies, start: MonotonicTime, end: MonotonicTime) -> Summary? {
+  claim if result is some(window) {
+    window.describes(in_window(latencies.samples.items(), start, end))
+  }
+
   cores.compute(() => latencies.summary(start, end))
 }
 
