@@ -38,15 +38,30 @@ pub type Gate {
   claim if @plan is some(plan) {
     plan.settings.allows(plan.depth) and plan.due >= @window_start
   }
-  claim if @plan is some(plan) and plan.depth < @depth and plan.settings == @settings {
-    plan.due - @window_start >= @settings.window()
+  // A window's plan comes after a whole window, and follows from its p99. New settings move the
+  // depth only as far as their nearer bound.
+  claim if @plan is some(plan) {
+    if plan.window is some(window) {
+      plan.settings == @settings
+        and plan.due - @window_start >= @settings.window()
+        and plan.depth == @settings.next_depth(@depth, window.p99_us)
+    } else {
+      plan.depth == min(max(@depth, plan.settings.floor), plan.settings.ceiling)
+    }
   }
   // With the claim on `settle`, these keep any two cuts a whole window apart.
   claim every method { @window_start >= old @window_start }
-  claim every method except [settle] { @depth == old @depth and @settings == old @settings }
+  claim every method except [settle] {
+    @depth == old @depth and @settings == old @settings and @window_start == old @window_start
+  }
+  // Commands that come and go never make, change or drop a plan.
+  claim every method except [end_window, configure, settle] { @plan == old @plan }
 
 // Starts as near to `depth` as the settings allow.
 pub fn Gate.new(settings: Settings, depth: Depth, now: MonotonicTime) -> Gate {
+  claim result.depth == min(max(depth, settings.floor), settings.ceiling)
+  claim result.settings == settings and result.window_start == now and result.plan is none
+
   Gate { settings, depth: settings.nearest_depth(depth), window_start: now }
 }
 
@@ -72,7 +87,10 @@ pub fn Gate.window_left(self, now: MonotonicTime) -> Duration? {
 // Plans the next depth, unless it's too early or there's a plan already.
 pub fn Gate.end_window(edit self, now: MonotonicTime, window: Summary) {
   claim if old @plan is none and now - @window_start >= @settings.window() {
-    @plan is some(plan) and plan.depth == @settings.next_depth(@depth, window.p99_us)
+    @plan is some(plan)
+      and plan.depth == @settings.next_depth(@depth, window.p99_us)
+      and plan.window == window
+      and plan.due == now
   } else {
     @plan == old @plan
   }
@@ -93,6 +111,16 @@ pub fn Gate.would_adopt(self, settings: Settings) -> Bool {
 
 // Returns any commands that only the replaced plan was holding back.
 pub fn Gate.configure(edit self, settings: Settings) -> List<Ticket> {
+  // It never displaces a window's plan, or starts the window again for the same settings.
+  claim if (old @plan)?.window is none and settings != ((old @plan)?.settings else @settings) {
+    @plan is some(plan)
+      and plan.settings == settings
+      and plan.window is none
+      and plan.due == @window_start
+  } else {
+    @plan == old @plan
+  }
+
   if not @would_adopt(settings) { return [] }
   @plan = Plan { depth: settings.nearest_depth(@depth), settings, window: none, due: @window_start }
   admit(edit @in_flight, edit @waiting, limit(@depth, @plan))
@@ -104,12 +132,27 @@ pub fn Gate.can_settle(self, now: MonotonicTime) -> Bool {
 
 // Carries out the plan if it can, and starts the next window. Returns the commands that then go.
 pub fn Gate.settle(edit self, now: MonotonicTime) -> List<Ticket> {
-  claim if (old self).can_settle(now) { old @plan is some(plan) and @depth == plan.depth }
+  claim if old @plan is some(plan) and old @in_flight.size <= plan.depth and now >= plan.due {
+    @depth == plan.depth
+      and @settings == plan.settings
+      and @plan is none
+      and plan.due <= @window_start <= now
+  } else {
+    identical(self, old self) and result.is_empty()
+  }
+
+  // No sample is missed between two windows, unless a cut or new settings came between them.
+  claim if old @plan is some(plan) and @plan is none {
+    @window_start == if plan.window is none or @depth < old @depth { now } else { plan.due }
+  }
 
   // A cut takes a whole window, and starts a new one.
   claim if @depth < old @depth and @settings == old @settings {
     now - old @window_start >= @settings.window() and @window_start == now
   }
+
+  // Nor can new settings be used to cut sooner. They only lower a depth that's over their ceiling.
+  claim if @depth < old @depth and @settings != old @settings { @depth == @settings.ceiling }
 
   plan = @plan else return []
   if not @can_settle(now) { return [] }

@@ -74,6 +74,20 @@ test "a lower ceiling comes into force with its depth, once the commands in flig
   expect gate.depth == 2 and gate.settings.ceiling == 2 and gate.window_start == at(2ms)
 }
 
+test "new settings leave a depth that's within their bounds alone" {
+  var gate = busy_gate(depth: 8, commands: 0)
+  changed = each(
+    Settings { ..usual, cut_factor: 0.25 },
+    Settings { ..usual, target_us: 1 },
+    Settings { ..usual, window_ms: 10 },
+    Settings { ..usual, floor: 2, ceiling: 9 },
+  )
+
+  _ = gate.configure(changed)
+  _ = gate.settle(at(1ms))
+  expect gate.depth == 8 and gate.settings == changed
+}
+
 test "a higher floor lets commands go" {
   var gate = busy_gate(depth: 1, commands: 4)
   expect gate.configure(Settings { ..usual, floor: 3 }) == []
