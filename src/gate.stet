@@ -33,8 +33,14 @@ pub type Gate {
   claim every method except [leave] {
     every ticket in old @in_flight { @in_flight.has(ticket) }
   }
+  // A plan for a lower depth holds new commands back at once.
+  claim every method {
+    if @plan is some(plan) { @in_flight.size <= max(old @in_flight.size, plan.depth) }
+  }
   // No command waits while there's room for it.
-  claim @waiting.is_empty() or @in_flight.size >= limit(@depth, @plan)
+  claim @waiting.is_empty()
+    or @in_flight.size == @depth
+    or (@plan is some(plan) and @in_flight.size >= plan.depth)
   claim if @plan is some(plan) {
     plan.settings.allows(plan.depth) and plan.due >= @window_start
   }
@@ -67,13 +73,29 @@ pub fn Gate.new(settings: Settings, depth: Depth, now: MonotonicTime) -> Gate {
 
 // Puts a command in flight if there's room, and otherwise at the back of the line.
 pub fn Gate.arrive(edit self, ticket: Ticket) {
+  claim if @waiting.items() == old @waiting.items() {
+    @waiting.is_empty() and gained_just(@in_flight, old @in_flight, [ticket])
+  } else {
+    @waiting.items() == old @waiting.items() + [ticket] and @in_flight == old @in_flight
+  }
+
   has_room = @in_flight.size < limit(@depth, @plan)
   if has_room { @in_flight.add(ticket) } else { @waiting.push_back(ticket) }
 }
 
 // Forgets a command, whether it's in flight or waiting. Returns those that go in its place.
 pub fn Gate.leave(edit self, ticket: Ticket) -> List<Ticket> {
-  claim every other in old @in_flight { other == ticket or @in_flight.has(other) }
+  claim every other: Ticket {
+    @in_flight.has(other)
+      == (result.has(other) or (other != ticket and (old @in_flight).has(other)))
+  }
+
+  claim result + @waiting.items()
+    == if (old @in_flight).has(ticket) {
+      old @waiting.items()
+    } else {
+      (old @waiting.items()).filter(other => other != ticket)
+    }
 
   if not @in_flight.swap_remove(ticket) { @waiting.retain(other => other != ticket) }
   admit(edit @in_flight, edit @waiting, limit(@depth, @plan))
@@ -86,6 +108,7 @@ pub fn Gate.window_left(self, now: MonotonicTime) -> Duration? {
 
 // Plans the next depth, unless it's too early or there's a plan already.
 pub fn Gate.end_window(edit self, now: MonotonicTime, window: Summary) {
+  claim went_in_order([], old self, self)
   claim if old @plan is none and now - @window_start >= @settings.window() {
     @plan is some(plan)
       and plan.depth == @settings.next_depth(@depth, window.p99_us)
@@ -111,6 +134,8 @@ pub fn Gate.would_adopt(self, settings: Settings) -> Bool {
 
 // Returns any commands that only the replaced plan was holding back.
 pub fn Gate.configure(edit self, settings: Settings) -> List<Ticket> {
+  claim went_in_order(result, old self, self)
+
   // It never displaces a window's plan, or starts the window again for the same settings.
   claim if (old @plan)?.window is none and settings != ((old @plan)?.settings else @settings) {
     @plan is some(plan)
@@ -132,6 +157,7 @@ pub fn Gate.can_settle(self, now: MonotonicTime) -> Bool {
 
 // Carries out the plan if it can, and starts the next window. Returns the commands that then go.
 pub fn Gate.settle(edit self, now: MonotonicTime) -> List<Ticket> {
+  claim went_in_order(result, old self, self)
   claim if old @plan is some(plan) and old @in_flight.size <= plan.depth and now >= plan.due {
     @depth == plan.depth
       and @settings == plan.settings
@@ -174,7 +200,8 @@ fn limit(depth: Depth, plan: Plan?) -> Depth { min(depth, plan?.depth else depth
 fn admit(edit in_flight: Set<Ticket>, edit waiting: Deque<Ticket>, most: Depth) -> List<Ticket> {
   claim in_flight.size <= max(old in_flight.size, most)
   claim waiting.is_empty() or in_flight.size >= most
-  claim every ticket in old in_flight { in_flight.has(ticket) }
+  claim result + waiting.items() == old waiting.items()
+  claim gained_just(in_flight, old in_flight, result)
 
   var admitted = List<Ticket>()
   while in_flight.size < most {
@@ -184,4 +211,16 @@ fn admit(edit in_flight: Set<Ticket>, edit waiting: Deque<Ticket>, most: Depth) 
   }
 
   admitted
+}
+
+// Whether `admitted` went in flight from the front of the line, and no other command moved.
+spec fn went_in_order(admitted: [Ticket], before: Gate, after: Gate) -> Bool {
+  admitted + after.waiting.items() == before.waiting.items()
+    and gained_just(after.in_flight, before.in_flight, admitted)
+}
+
+spec fn gained_just(after: Set<Ticket>, before: Set<Ticket>, added: [Ticket]) -> Bool {
+  every ticket: Ticket {
+    after.has(ticket) == (before.has(ticket) or added.has(ticket))
+  }
 }
