@@ -33,10 +33,31 @@ fn forward(_: Anyone<NoLimit>, _command: Command, body: http.Body) -> Response {
 }
 
 fn send_in_turn(command: [u8]) -> web.SendResult {
-  claim Device.send.calls.size <= 1
+  claim Device.send.calls.size <= 1 and Traffic.arrive.calls.size <= 1
   claim before Device.send(_, sent) {
     sent == command and traffic.Place.wait_for_turn returned true
   }
+
+  // A command goes only while its own ticket is in flight.
+  claim before Device.send(_, _) {
+    Traffic.leave never called
+      and any Traffic.arrive() returned place { Traffic.is_in_flight(place.ticket) returned true }
+  }
+
+  // It gives up its own place and no other, and not until its call has ended. These leave out a
+  // request that panics, since a proof can't follow the cleanup that frees its place.
+  claim if succeeds or fails {
+    Traffic.leave.calls.size == 1
+      and any Traffic.arrive() returned place { Traffic.leave(place.ticket) called }
+  }
+
+  claim if succeeds {
+    after Device.send(_, _) returned _ { Traffic.leave called }
+  }
+
+  // A command whose turn comes is sent, and one that fails here wasn't.
+  claim succeeds == traffic.Place.wait_for_turn returned true
+  claim if succeeds { Device.send returned _ } else { Device.send never called }
 
   place = Traffic.arrive()
   if not place.wait_for_turn(max_wait_in_line) { fail error.new(503, code: "queue_timed_out") }

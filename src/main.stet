@@ -21,6 +21,11 @@ import ./traffic { LiveTraffic, Traffic }
 import ./tuner
 import ./tuning
 
+// No other code can send a command, or give up a command's place.
+claim never uses Device.send except [commands.send_in_turn]
+claim never uses Http.send except [Device.send]
+claim never uses Traffic.leave except [commands.send_in_turn]
+
 fn add_routes(edit router: http.Router<()>) {
   commands.add_routes(edit router)
   controls.add_routes(edit router)

@@ -30,6 +30,17 @@ pub type LiveTraffic {
   uncollected: List<Sample> = [],
   recent: Summary = Summary {},
 }
+  // With the claim on `arrive`, no two commands share a ticket.
+  claim every method except [arrive] { @last_ticket == old @last_ticket }
+  claim every method except [leave] {
+    every ticket in old @gate.in_flight { @gate.in_flight.has(ticket) }
+  }
+  // Each command that's let in from the line is woken.
+  claim every method except [arrive] {
+    every ticket in @gate.in_flight {
+      (old @gate.in_flight).has(ticket) or any wake(tickets) returned _ { tickets.has(ticket) }
+    }
+  }
   claim every method except [record, collect] { @uncollected == old @uncollected }
 
 // The samples that came since the last batch. Any later sample finishes at `now` or after it.
@@ -56,7 +67,7 @@ pub data Status {
 pub Status is Json { writes_null = true }
 
 // A command's place, in line or in flight. It's given up however its request ends.
-pub unique type Place { ticket: Ticket } cleanup Traffic.leave(ticket)
+pub unique type Place { pub readonly ticket: Ticket } cleanup Traffic.leave(ticket)
 
 const admitted = tasks.Notify.new()
 
@@ -69,12 +80,18 @@ pub const work_added = tasks.Notify.new()
 pub fn LiveTraffic.new(take gate: Gate) -> LiveTraffic { LiveTraffic { gate } }
 
 fn LiveTraffic.arrive(edit self) -> Place {
+  claim result.ticket == @last_ticket and @last_ticket > old @last_ticket
+
   @last_ticket += 1
   @gate.arrive(@last_ticket)
   Place { ticket: @last_ticket }
 }
 
-fn LiveTraffic.is_in_flight(self, ticket: Ticket) -> Bool { @gate.in_flight.has(ticket) }
+fn LiveTraffic.is_in_flight(self, ticket: Ticket) -> Bool {
+  claim result == @gate.in_flight.has(ticket)
+
+  @gate.in_flight.has(ticket)
+}
 
 // The clock is read under the lock, so the samples are in order.
 fn LiveTraffic.record(edit self, latency_us: Int, succeeded: Bool) {
@@ -92,6 +109,8 @@ fn LiveTraffic.record(edit self, latency_us: Int, succeeded: Bool) {
 }
 
 fn LiveTraffic.leave(edit self, ticket: Ticket) {
+  claim every other in old @gate.in_flight { other == ticket or @gate.in_flight.has(other) }
+
   wake(@gate.leave(ticket))
   if @gate.plan is not none and @gate.can_settle(Clock.monotonic()) { work_added.wake_all() }
 }
@@ -159,6 +178,8 @@ fn wake(tickets: [Ticket]) {
 
 // Returns true once the command may go to the device, or false if it has to give up.
 pub fn Place.wait_for_turn(self, timeout: Duration) -> Bool {
+  claim if result { Traffic.is_in_flight(@ticket) returned true }
+
   admitted.derive(@ticket).wait_until(timeout, () => Traffic.is_in_flight(@ticket))
     and not tasks.is_canceled()
 }
