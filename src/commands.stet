@@ -29,6 +29,14 @@ type Op = read | write
 data Command is Json { op: Op }
 
 fn forward(_: Anyone<NoLimit>, _command: Command, body: http.Body) -> Response {
+  claim send_in_turn.calls.size == 1
+  claim before send_in_turn(command) { command == body.bytes }
+  claim if succeeds {
+    last send_in_turn returned :response(answer)
+      and result.status == answer.status
+      and result.bytes() == answer.body
+  }
+
   device.reply(send_in_turn(body.bytes))
 }
 
@@ -57,7 +65,11 @@ fn send_in_turn(command: [u8]) -> web.SendResult {
 
   // A command whose turn comes is sent, and one that fails here wasn't.
   claim succeeds == traffic.Place.wait_for_turn returned true
-  claim if succeeds { Device.send returned _ } else { Device.send never called }
+  claim if succeeds {
+    last Device.send returned outcome and identical(result, outcome)
+  } else {
+    Device.send never called
+  }
 
   place = Traffic.arrive()
   if not place.wait_for_turn(max_wait_in_line) { fail error.new(503, code: "queue_timed_out") }

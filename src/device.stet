@@ -14,14 +14,33 @@ pub fn Device.new(url: Url) -> Device {
 
 // The command is never sent again, since a repeated write could land on top of a later one.
 pub fn Device.send(self, command: [u8]) -> web.SendResult {
+  claim Http.send.calls.size <= 1
+  claim before Http.send(_, _, request) {
+    request.method == "POST"
+      and request.effect is :once
+      and request.body is :bytes(_, sent)
+      and sent == command
+  }
+
+  claim last web.Client.send returned outcome and identical(result, outcome)
+
   @api.send("/", web.Request { method: "POST", body: :bytes(json_type, command), effect: :once })
 }
 
 const json_type = "application/json"
 
 // Turns the end of a call into the client's reply. After a 502 or a 504, the command may have run.
-pub fn reply(take result: web.SendResult) -> Response {
-  match take result {
+pub fn reply(take outcome: web.SendResult) -> Response {
+  claim if old outcome is :response(answer) {
+    succeeds and result.status == answer.status and result.bytes() == answer.body
+  } else {
+    fails
+  }
+
+  // A client is only told that its command wasn't sent if that's so.
+  claim if fails error.Error { status: 503, .. } { old outcome is :not_sent(_) | :invalid(_) }
+
+  match take outcome {
     :response(answer) => relay(answer)
     :not_sent(_) | :invalid(_) => fail error.new(503, code: "device_unreachable")
     :timed_out | :canceled(_) => fail error.new(504, "the device didn't answer in time")
