@@ -71,6 +71,11 @@ fn send_in_turn(command: [u8]) -> web.SendResult {
     Device.send never called
   }
 
+  // Its latency is offered once, before it makes room. Otherwise a cut that was waiting for it
+  // could land first, and its slowness would count in the next window.
+  claim Traffic.record.calls.size <= 1 and (fails or Traffic.record called)
+  claim before Traffic.record(_, _) { Device.send returned _ and Traffic.leave never called }
+
   place = Traffic.arrive()
   if not place.wait_for_turn(max_wait_in_line) { fail error.new(503, code: "queue_timed_out") }
 

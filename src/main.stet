@@ -21,10 +21,17 @@ import ./traffic { LiveTraffic, Traffic }
 import ./tuner
 import ./tuning
 
-// No other code can send a command, or give up a command's place.
+// No other code can send a command, give up a command's place or add a sample.
 claim never uses Device.send except [commands.send_in_turn]
 claim never uses Http.send except [Device.send]
 claim never uses Traffic.leave except [commands.send_in_turn]
+claim never uses Traffic.record except [commands.send_in_turn]
+
+// Only the tuner takes samples or moves the depth.
+claim never uses Traffic.collect except [tuner.tune]
+claim never uses Traffic.end_window except [tuner.tune]
+claim never uses Traffic.configure except [tuner.tune]
+claim never uses Traffic.settle except [tuner.tune]
 
 fn add_routes(edit router: http.Router<()>) {
   commands.add_routes(edit router)

@@ -35,6 +35,13 @@ pub type LiveTraffic {
   claim every method except [leave] {
     every ticket in old @gate.in_flight { @gate.in_flight.has(ticket) }
   }
+  // No method can get around the gate's own claims by replacing it.
+  claim every method except [settle] {
+    @gate.depth == old @gate.depth
+      and @gate.settings == old @gate.settings
+      and @gate.window_start == old @gate.window_start
+  }
+  claim every method except [end_window, configure, settle] { @gate.plan == old @gate.plan }
   // Each command that's let in from the line is woken.
   claim every method except [arrive] {
     every ticket in @gate.in_flight {
@@ -129,12 +136,34 @@ fn LiveTraffic.collect(edit self) -> Batch {
 }
 
 fn LiveTraffic.end_window(edit self, now: MonotonicTime, window: Summary) {
+  claim if @gate.plan != old @gate.plan {
+    @gate.plan is some(plan) and plan.window == window and plan.due == now
+  }
+
   @gate.end_window(now, window)
 }
 
 fn LiveTraffic.configure(edit self, settings: Settings) { wake(@gate.configure(settings)) }
 
 fn LiveTraffic.settle(edit self) -> Step? {
+  // Each change is reported as it happened, for the log and the history.
+  claim if result is some(step) {
+    step.plan == old @gate.plan
+      and step.depth_before == old @gate.depth
+      and step.plan.depth == @gate.depth
+      and step.plan.settings == @gate.settings
+      and @gate.window_start >= old @gate.window_start
+  } else {
+    identical(@gate, old @gate)
+  }
+
+  // A cut takes a whole window by the real clock, and starts a new one.
+  claim if @gate.depth < old @gate.depth and @gate.settings == old @gate.settings {
+    last Clock.monotonic returned now
+      and now - old @gate.window_start >= @gate.settings.window()
+      and @gate.window_start == now
+  }
+
   now = Clock.monotonic()
   if not @gate.can_settle(now) { return none }
   step = Step { depth_before: @gate.depth, plan: try @gate.plan }

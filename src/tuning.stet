@@ -1,4 +1,6 @@
 // What an engineer can set, and the rule that moves the depth.
+must only panic explicitly
+
 import json { Json }
 
 // No NVMe queue is deeper than this.
