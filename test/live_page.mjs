@@ -1,0 +1,166 @@
+// Runs src/live.js in a stand-in for a browser, against the built proxy. See live_page.sh.
+import assert from "node:assert/strict";
+import { spawn } from "node:child_process";
+import { once } from "node:events";
+import { mkdtempSync } from "node:fs";
+import { createServer } from "node:http";
+import { afterEach, beforeEach, test } from "node:test";
+import { setTimeout as sleep } from "node:timers/promises";
+import { isDeepStrictEqual } from "node:util";
+import { Tab } from "./fake_browser.mjs";
+
+const origin = `http://127.0.0.1:${process.env.PORT}`;
+let device, heldCommands, data, proxy, tab;
+
+async function startProxy() {
+  const env = { ...process.env, DATA: data, DEVICE_URL: `http://127.0.0.1:${device.address().port}` };
+  proxy = spawn(process.env.PROGRAM, { env, stdio: ["ignore", "pipe", "ignore"] });
+  await eventually(() => fetch(`${origin}/healthz`).then((reply) => reply.ok, () => false), true);
+}
+
+async function killProxy() {
+  if (proxy.kill("SIGKILL")) await once(proxy, "exit");
+}
+
+beforeEach(async () => {
+  // The device holds each command until the test ends it.
+  heldCommands = [];
+  device = createServer((_, response) => heldCommands.push(response)).listen(0, "127.0.0.1");
+  await once(device, "listening");
+  data = `${mkdtempSync("run-")}/data`;
+  await startProxy();
+  tab = new Tab();
+  await tab.open(origin);
+  await eventually(() => figure("Depth"), "1");
+});
+
+afterEach(async () => {
+  tab.close();
+  await killProxy();
+  device.closeAllConnections();
+  device.close();
+});
+
+async function eventually(read, expected) {
+  const deadline = performance.now() + 15_000;
+  while (performance.now() < deadline) {
+    if (isDeepStrictEqual(await read(), expected)) return;
+    await sleep(10);
+  }
+  assert.deepEqual(await read(), expected);
+}
+
+async function call(method, path, body) {
+  const headers = { "content-type": "application/json" };
+  const reply = await fetch(origin + path, { method, headers, body: JSON.stringify(body) });
+  assert.equal(reply.status, 200);
+  return reply.json();
+}
+
+const change = (settings) => call("PATCH", "/settings", settings);
+const saved = () => call("GET", "/settings");
+const sendCommand = () => call("POST", "/commands", { op: "read" });
+
+const figure = (label) => tab.element("panel").innerHTML.match(`<dt>${label}</dt><dd>(.*?)<`)?.[1];
+const outcome = () => tab.element("outcome").textContent;
+const isOffline = () => !tab.element("offline").hidden;
+
+test("the panel follows the depth, the commands and their latency", async () => {
+  await change({ floor: 2, window_ms: 60_000 });
+  const commands = Promise.all([sendCommand(), sendCommand(), sendCommand()]);
+  await eventually(() => ["Depth", "In flight", "Waiting"].map(figure), ["2", "2", "1"]);
+
+  for (let left = 3; left > 0; left--) {
+    await eventually(() => heldCommands.length > 0, true);
+    heldCommands.shift().end("{}");
+  }
+  await commands;
+  await eventually(() => ["In flight", "Waiting", "Samples"].map(figure), ["0", "0", "3"]);
+  const { recent } = await call("GET", "/status");
+  assert.equal(figure("Sliding p99"), `${recent.p99_us.toLocaleString("en-US")} µs`);
+  assert(!isOffline());
+});
+
+test("the form changes every setting", async () => {
+  const settings = { target_us: 2500, floor: 3, ceiling: 9, cut_factor: 0.75, window_ms: 200 };
+  tab.submit(settings);
+  await eventually(outcome, "In force.");
+  assert.deepEqual(await saved(), settings);
+  await eventually(() => figure("Depth"), "3");
+});
+
+test("the form keeps what another engineer has set", async () => {
+  await change({ ceiling: 20 });
+  tab.submit({ floor: 2 });
+  await eventually(() => tab.field("ceiling").value, "20");
+
+  await change({ floor: 4, ceiling: 30 });
+  tab.submit({ target_us: 7 });
+  const expected = { target_us: 7, floor: 4, ceiling: 30, cut_factor: 0.5, window_ms: 1000 };
+  await eventually(saved, expected);
+});
+
+test("a refusal is shown, and what was typed can be corrected", async () => {
+  tab.submit({ floor: 99 });
+  await eventually(outcome, "the floor can't be above the ceiling");
+  assert.equal((await saved()).floor, 1);
+
+  tab.submit({ ceiling: 100 });
+  await eventually(outcome, "In force.");
+  assert.equal((await saved()).floor, 99);
+});
+
+test("a ceiling that waits for commands isn't said to be in force", async () => {
+  tab.submit({ floor: 2 });
+  await eventually(outcome, "In force.");
+  const commands = Promise.all([sendCommand(), sendCommand()]);
+  await eventually(() => heldCommands.length, 2);
+  tab.submit({ floor: 1, ceiling: 1 });
+  await eventually(outcome, "Saved, and waiting for commands to finish.");
+  await eventually(() => figure("Depth"), "2 → 1");
+
+  for (const command of heldCommands) command.end("{}");
+  await commands;
+  await eventually(() => figure("Depth"), "1");
+});
+
+test("a slow panel neither hides a later change nor replaces it", async () => {
+  let deliver;
+  tab.network = async (path, send) => {
+    const response = await send();
+    if (path === "/panel" && !deliver) await new Promise((resume) => (deliver = resume));
+    return response;
+  };
+
+  await change({ floor: 2 });
+  await eventually(() => Boolean(deliver), true);
+  await change({ floor: 3 });
+  await sleep(1500); // The event for that has to arrive first.
+  deliver();
+  await sleep(100);
+  await eventually(() => figure("Depth"), "3");
+});
+
+test("a panel that's refused is fetched again, and the figures are marked as old meanwhile", async () => {
+  const usual = tab.network;
+  tab.network = (path, send) => (path === "/panel" ? new Response("", { status: 503 }) : send());
+  await change({ floor: 2 });
+  await eventually(isOffline, true);
+  await sleep(1500); // No event may be left to fetch it.
+  assert.equal(figure("Depth"), "1");
+
+  tab.network = usual;
+  await eventually(() => [figure("Depth"), isOffline()], ["2", false]);
+});
+
+test("the page says when the server is down, and goes on after a restart", async () => {
+  await killProxy();
+  await eventually(isOffline, true);
+  tab.submit({ floor: 2 });
+  await eventually(outcome, "The server didn't answer.");
+
+  await startProxy();
+  await eventually(isOffline, false);
+  await change({ floor: 5 });
+  await eventually(() => figure("Depth"), "5");
+});
