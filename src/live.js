@@ -28,17 +28,28 @@ const events = new EventSource("/events");
 events.addEventListener("changed", refresh);
 events.addEventListener("error", () => (element("offline").hidden = false));
 
+const isEdited = (input) => input.value !== input.defaultValue;
+
+function fill(inputs, settings) {
+  for (const input of inputs) input.value = input.defaultValue = settings[input.name];
+}
+
 // Only edited fields are sent, so this doesn't undo what another engineer has set.
 async function apply(inputs) {
-  const edited = inputs.filter((input) => input.value !== input.defaultValue);
+  const edited = inputs.filter(isEdited);
   const response = await fetch("/settings", {
     method: "PATCH",
     headers: { "content-type": "application/json" },
     body: JSON.stringify(Object.fromEntries(edited.map((input) => [input.name, Number(input.value)]))),
   });
   const reply = await response.json();
-  if (!response.ok) return reply.message;
-  for (const input of inputs) input.value = input.defaultValue = reply[input.name];
+  if (!response.ok) {
+    // The edits may clash with a setting that has changed since the form was filled in.
+    const saved = await fetch("/settings");
+    if (saved.ok) fill(inputs.filter((input) => !isEdited(input)), await saved.json());
+    return reply.message;
+  }
+  fill(inputs, reply);
   return response.status === 202 ? "Saved, and waiting for commands to finish." : "In force.";
 }
 

@@ -164,3 +164,14 @@ test("the page says when the server is down, and goes on after a restart", async
   await change({ floor: 5 });
   await eventually(() => figure("Depth"), "5");
 });
+
+test("a refusal shows the setting that another engineer changed", async () => {
+  await change({ floor: 2 });
+  tab.submit({ floor: 1, ceiling: 1 }); // The form still had a floor of 1, so that isn't an edit.
+  await eventually(outcome, "the floor can't be above the ceiling");
+  assert.deepEqual([tab.field("floor").value, tab.field("ceiling").value], ["2", "1"]);
+
+  tab.submit({ floor: 1 });
+  await eventually(outcome, "In force.");
+  assert.equal((await saved()).ceiling, 1);
+});
