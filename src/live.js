@@ -24,9 +24,17 @@ async function refresh() {
   isFetching = false;
 }
 
-const events = new EventSource("/events");
-events.addEventListener("changed", refresh);
-events.addEventListener("error", () => (element("offline").hidden = false));
+function watch() {
+  const events = new EventSource("/events");
+  events.addEventListener("changed", refresh);
+  events.addEventListener("error", () => {
+    element("offline").hidden = false;
+    // A browser reconnects after a broken connection, but gives up for good after a refusal.
+    if (events.readyState === EventSource.CLOSED) setTimeout(watch, 2000);
+  });
+}
+
+watch();
 
 const isEdited = (input) => input.value !== input.defaultValue;
 

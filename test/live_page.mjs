@@ -175,3 +175,20 @@ test("a refusal shows the setting that another engineer changed", async () => {
   await eventually(outcome, "In force.");
   assert.equal((await saved()).ceiling, 1);
 });
+
+test("the page goes on after its event stream is refused, as by a gateway during a restart", async () => {
+  const usual = tab.network;
+  let refusals = 0;
+  tab.network = (path, send) => {
+    if (path !== "/events") return send();
+    refusals++;
+    return new Response("", { status: 502 });
+  };
+
+  await killProxy();
+  await eventually(() => refusals > 0 && isOffline(), true);
+  await startProxy();
+  tab.network = usual;
+  await change({ floor: 5 });
+  await eventually(() => [figure("Depth"), isOffline()], ["5", false]);
+});
