@@ -1,5 +1,5 @@
 import tasks
-import server/scenarios { Peers, anonymous, set_peer }
+import server/scenarios { Peers, anonymous, set_peer, wait }
 import ./rig { FakeDevice, burst, command, patch_settings, send, with_server }
 
 with scenarios, Peers = FakeDevice {}
@@ -38,6 +38,39 @@ test "many clients fill the depth, never exceed it, and each get their own answe
     replies = simulate(only: [], () => burst(8, 200ms))
     expect replies.map(reply => reply.int_at("lba")) == [0, 1, 2, 3, 4, 5, 6, 7]
     expect Peers.received.size == 8 and Peers.most_at_once == 3
+  })
+}
+
+test "a deeper queue sends the commands that were waiting, all at once" {
+  with_server(() => {
+    fix_depth(1)
+    _ = tasks.all(
+      () => burst(5, 5s),
+      () => {
+        wait(1s)
+        fix_depth(4)
+        wait(100ms)
+        expect Peers.received.size == 4
+      },
+    )
+  })
+}
+
+test "once a lower ceiling is in force, the device itself never has more" {
+  with_server(() => {
+    fix_depth(2)
+    _ = simulate(
+      only: [],
+      () => tasks.all(
+        () => { expect burst(3, 10ms).all(reply => reply.status() == 200) },
+        () => {
+          fix_depth(1)
+          Peers.count_afresh()
+        },
+      ),
+    )
+
+    expect Peers.most_at_once <= 1
   })
 }
 

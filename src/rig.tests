@@ -25,6 +25,12 @@ pub FakeDevice is Peers {
   }
 }
 
+// Forgets all but the commands that the device has now.
+pub fn FakeDevice.count_afresh(edit self) {
+  now = Clock.monotonic()
+  @most_at_once = @busy_until.count(end => end > now)
+}
+
 pub fn with_server(scene: fn()) {
   scenarios.run(main.main, settings: ["DEVICE_URL={peer_address("device")}/nvme0"], scene)
 }

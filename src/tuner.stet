@@ -30,6 +30,11 @@ pub fn run() {
 }
 
 fn keep_tuning(record: fn(Entry)) {
+  // Each call starts with the samples that the one before it kept.
+  claim before tune(latencies, _) {
+    tune never called or (last tune(kept, _) returned _ and identical(kept, latencies))
+  } except [record]
+
   var latencies = Latencies()
   while not tasks.is_canceled() {
     tune(edit latencies, record)

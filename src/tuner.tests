@@ -40,6 +40,16 @@ test "one slow command in a hundred doesn't cut the depth, and two do" {
   })
 }
 
+test "short windows end on time, and each adds one" {
+  with_server(() => {
+    start_at_depth(1)
+    expect patch_settings(`{"window_ms":100}`).status() == 200
+    started = Clock.monotonic()
+    while Clock.monotonic() - started < 1030ms { _ = send(command(10ms)) }
+    expect depth() == 11
+  })
+}
+
 test "time in line isn't latency" {
   with_server(() => {
     start_at_depth(1)
@@ -52,7 +62,7 @@ test "time in line isn't latency" {
 test "quick failures don't raise the depth, and a timeout cuts it" {
   with_server(() => {
     start_at_depth(8)
-    _ = send(command(1ms, status: 503))
+    for refusal in [302, 416, 503] { _ = send(command(1ms, status: refusal)) }
     set_peer("device", :down)
     _ = send(command(1ms))
     wait(2s)

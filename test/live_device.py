@@ -98,6 +98,9 @@ def test_tuning():
             assert entry["depth"] == min(before + 1, CEILING), entry
         elif p99 > entry["target_us"]:
             assert entry["depth"] == max(before // 2, 1), entry
+    # A real device answers in well under a millisecond, so latency mustn't be rounded to one.
+    p99s = [entry["window"]["p99_us"] for entry in windows()]
+    assert min(p99s) >= 10_000 and any(p99 % 1000 for p99 in p99s), p99s
     assert KNEE < Device.most_busy <= max(entry["depth"] for entry in windows()), Device.most_busy
 
 
