@@ -1,4 +1,4 @@
-import server/scenarios { Peers, anonymous }
+import server/scenarios { Peers, anonymous, wait }
 import ./rig { FakeDevice, burst, depth, patch_settings, start_at_depth, with_server }
 
 with scenarios, Peers = FakeDevice {}
@@ -24,6 +24,21 @@ test "a watcher hears of latency before its window ends" {
     _ = burst(1, 200ms)
     expect not watcher.read_for(2s).is_empty()
     expect anonymous().get("/status").int_at("recent.samples") == 1
+  })
+}
+
+test "the charts show each window's depth and p99, oldest first" {
+  with_server(() => {
+    expect patch_settings(`{"floor":6,"ceiling":12,"target_us":1200000}`).status() == 200
+    for latency in [305ms, 605ms] {
+      _ = burst(1, latency)
+      wait(1s - latency + 10ms)
+    }
+
+    // The plot is 120 high, with the ceiling or the target at its top.
+    charts = anonymous().get("/panel")
+    expect charts.contains(`points="0,60 300,50 600,40 "`)
+    expect charts.contains(`points="0,90 600,60 "`)
   })
 }
 

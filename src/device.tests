@@ -36,4 +36,11 @@ test "a device's error page is passed on as plain bytes" {
     exchange("HTTP/1.1 500 X\r\ncontent-type: text/html\r\ncontent-length: 3\r\n\r\n<p>")
   response = reply(result)
   expect response.status == 500 and response.bytes() == "<p>".bytes
+  expect response.get_header("content-type") == "application/octet-stream"
+}
+
+test "a device's JSON is passed on as JSON" {
+  label = each("application/json", "application/json; charset=utf-8")
+  (_, result) = exchange("HTTP/1.1 200 OK\r\ncontent-type: {label}\r\ncontent-length: 1\r\n\r\n1")
+  expect reply(result).get_header("content-type") == "application/json"
 }

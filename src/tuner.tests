@@ -1,5 +1,5 @@
 import tasks
-import server/scenarios { Peers, checkpoint, set_peer, wait }
+import server/scenarios { Peers, anonymous, checkpoint, set_peer, wait }
 import ./rig {
   FakeDevice, burst, command, depth, patch_settings, send, start_at_depth, status, with_server,
 }
@@ -16,6 +16,21 @@ test "a fast window adds one, and an empty one adds nothing" {
     expect depth() == 5
     expect since.was_logged("depth changed from=4 to=5 p99_us=")
     expect since.was_logged("target_us=100000 samples=10")
+  })
+}
+
+test "the log has each change of depth, with its window's p99" {
+  with_server(() => {
+    since = checkpoint()
+    start_at_depth(4)
+    expect since.was_logged("depth moved inside new bounds from=1 to=4")
+
+    _ = send(command(200ms))
+    wait(2s)
+    p99_us = anonymous().get("/history").int_at("entries.0.window.p99_us")
+    expect 200_000 <= p99_us < 250_000
+    expect since.was_logged("depth changed from=4 to=2 p99_us={p99_us} target_us=100000 samples=1")
+    expect since.log_lines().count(line => line.contains(" from=")) == 2
   })
 }
 
