@@ -31,7 +31,6 @@ pub fn p99(samples: [Int]) -> Int? {
     if target < sorted[at] { sorted.count(sample => sample <= target) <= at }
   } by {
     count_join(sorted[..at], sorted[at..], sample => sample <= target)
-    count_range(sorted[at..], sample => sample <= target)
   }
 
   sorted[at]
