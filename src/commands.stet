@@ -31,6 +31,7 @@ data Command is Json { op: Op }
 fn forward(_: Anyone<NoLimit>, _command: Command, body: http.Body) -> Response {
   claim send_in_turn.calls.size == 1
   claim before send_in_turn(command) { command == body.bytes }
+  claim succeeds == send_in_turn returned :response(_)
   claim if succeeds {
     last send_in_turn returned :response(answer)
       and result.status == answer.status

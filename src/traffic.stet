@@ -42,7 +42,7 @@ pub type LiveTraffic {
       and @gate.window_start == old @gate.window_start
   }
   claim every method except [end_window, configure, settle] { @gate.plan == old @gate.plan }
-  // Each command that's let in from the line is woken.
+  // Each command that's let in from the line is passed to `wake`.
   claim every method except [arrive] {
     every ticket in @gate.in_flight {
       (old @gate.in_flight).has(ticket) or any wake(tickets) returned _ { tickets.has(ticket) }
