@@ -43,22 +43,55 @@ none came in 30 s. After those two the command may have run.
 
 ## What's proved, and what's only tested
 
-Proved, for every input:
+`stet prove --thorough` checks the proofs, and `stet test --thorough --scripts` runs the tests.
+
+### Proved, for every input
+
+The depth:
 - The gate that admits commands never has more in flight than the current depth, even during a cut.
 - Depth stays between the floor and the ceiling in force, and is never zero.
-- Any two cuts in one run are at least a whole window apart. Lowering the ceiling isn't a cut.
-- The p99 of a list of samples is the smallest that at least 99 percent of them don't exceed.
-- Given a window's p99, the next depth is one more if it's under the target, and the depth times the
+- Only the end of a window or new settings move it. Commands that come and go can't call off a
+  change that's waiting, and a lower depth holds new commands back while it waits.
+- After a window, the next depth is one more if the p99 is under the target, and the depth times the
   factor if it's over, within the bounds. A cut always lowers a depth that's above the floor.
-- A request hands its command to the device's client at most once, and only after its wait for a
-  turn has succeeded.
+- Any two cuts in one run are at least a whole window apart. New settings aren't a way around that:
+  they leave the depth alone if it's within their bounds, and otherwise move it to the nearer one.
 
-Only tested, by running the whole server against a fake device with scripted delays and faults, and
-the built program against a real socket (test/live_device.py):
-- That a request holds its place in the gate for as long as its command is at the device, and that
-  commands and answers pass through unchanged and aren't sent again.
-- Measuring latency, choosing each window's samples, and ending windows on time.
-- Saving settings and history, restarts, the log, live events and the page's markup.
+The p99:
+- The p99 that ends a window is the smallest sample that at least 99 percent of that window's
+  samples don't exceed. So it's over the target exactly when more than one sample in a hundred is.
+- The tuner counts every sample that it has collected from that window, and none from outside it.
+  That a sample is collected before its window is judged is only tested.
 
-Checked at run time: the ranges of the settings, and that saved history is never rewritten. No test
-runs the page's script, src/live.js.
+Commands:
+- The gate lets commands go in the order that they came, and keeps none waiting that it has room
+  for.
+- A request sends its command only while its own ticket is in flight. It gives that place up only
+  after its call has ended, and no other code can use the device's client or free a place.
+- A command is handed to the HTTP client at most once, unchanged, and marked as never to be
+  repeated. If a whole answer comes back, the route returns its status and body.
+
+Where the proofs stop:
+- They say what may happen, and not when. That a waiting command wakes up, that windows end on time
+  and that saved settings come into force are only tested.
+- "Its call has ended" is as the proxy sees it. A device may still be working on a command that
+  timed out. That a client who leaves doesn't end the call early is only tested.
+- When a place is given up isn't proved for a request that panics or is stopped by a limit.
+- They're about one run with one gate, and trust Stet's libraries. That all cores share that gate is
+  only tested. A restart begins a new window, and if the tuner panics it loses the samples so far.
+
+### Only tested
+
+Beside those, tests run the whole server against a fake device with scripted delays and faults, and
+the built program against a real socket (test/live_device.py). They alone cover:
+- Measuring latency, telling a success from a failure, and the sliding p99 that engineers see.
+- Refusing what isn't a read or a write, the proxy's own error replies, and content types.
+- Saving settings and history, restarts, the log, live events, and the page's markup and charts.
+
+test/live_page.sh runs the page's script against the built program: live updates, the form, refusals
+and a restart. It uses a small stand-in for a browser, so nothing checks how the page looks in a
+real one. It needs Node.js 20 or later, as `nodejs` or named by `NODEJS`, and is skipped without it.
+
+### Checked at run time
+
+The ranges of the settings, and that saved history is never rewritten.
