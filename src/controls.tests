@@ -1,6 +1,6 @@
 import tasks
-import server/scenarios { Peers, anonymous, power_loss, start }
-import ./rig { FakeDevice, patch_settings, with_server }
+import server/scenarios { Peers, anonymous, power_loss, start, wait }
+import ./rig { FakeDevice, burst, patch_settings, start_at_depth, with_server }
 
 with scenarios, Peers = FakeDevice {}
 
@@ -42,5 +42,23 @@ test "two engineers can't cross the bounds between them" {
     changes: [Str] = [`{"floor":20}`, `{"ceiling":10}`]
     statuses = simulate(only: [], () => tasks.map(changes, body => patch_settings(body).status()))
     expect statuses.sorted() == [200, 400]
+  })
+}
+
+test "a ceiling that's replaced while it waits isn't said to be in force" {
+  with_server(() => {
+    start_at_depth(4)
+    _ = tasks.all(
+      () => burst(4, 8s),
+      () => {
+        wait(500ms)
+        lowered = patch_settings(`{"ceiling":1}`)
+        expect lowered.status() == 409 and lowered.text_at("error") == "replaced"
+      },
+      () => {
+        wait(1500ms)
+        expect patch_settings(`{"ceiling":64}`).status() == 200
+      },
+    )
   })
 }
