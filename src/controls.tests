@@ -1,3 +1,4 @@
+import json
 import tasks
 import server/scenarios { Peers, anonymous, power_loss, start, wait }
 import ./rig { FakeDevice, burst, patch_settings, start_at_depth, with_server }
@@ -59,6 +60,43 @@ test "a ceiling that's replaced while it waits isn't said to be in force" {
         wait(1500ms)
         expect patch_settings(`{"ceiling":64}`).status() == 200
       },
+    )
+  })
+}
+
+type Field = floor | ceiling | target_us
+type Small = Int where 1 <= it <= 5
+data Change { field: Field, value: Small }
+
+// Sends one change, and checks its reply against what the server says straight afterward.
+fn expect_true_reply(change: Change) {
+  name = change.field.name
+  reply = patch_settings(json.object().put(name, change.value).finish())
+  saved = anonymous().get("/settings")
+  in_force = rig.status().json_at("settings")
+  is_kept = saved.int_at(name) == change.value
+  match reply.status() {
+    200 => expect is_kept and reply.body == saved.body and in_force == saved.body
+    202 => expect is_kept and reply.body == saved.body and in_force != saved.body
+    409 => expect not is_kept
+    else => expect reply.status() == 400 and not is_kept and change.field != :target_us
+  }
+}
+
+// The times are chosen so that nothing else happens between a reply and its check.
+test "each engineer is told what has become of their change" (
+  changes: [Change; 4],
+  is_brief: Bool,
+) {
+  with_server(() => {
+    start_at_depth(4)
+    expect patch_settings(`{"window_ms":60000}`).status() == 200
+    _ = tasks.all(
+      () => burst(4, if is_brief { 3s } else { 20s }),
+      () => tasks.map_index(changes.size, turn => {
+        wait(200ms + turn * 1100ms)
+        expect_true_reply(changes[turn])
+      }),
     )
   })
 }
