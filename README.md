@@ -25,7 +25,7 @@ anyone who can reach the proxy can write to the device.**
 | `POST /commands` | Posts the body to the device, and returns its status and body. A command is a JSON object of up to 2 MB whose `op` is `read` or `write` |
 | `GET /status` | The depth, the commands in flight and waiting, the sliding p99 and the settings in force |
 | `GET /settings` | The saved settings |
-| `PATCH /settings` | Changes some. 200 means they're in force, and 202 that they're saved but still waiting for commands to finish |
+| `PATCH /settings` | Changes some. 200 means they're in force, and 202 that they're saved but still waiting for commands to finish. 409 means that a newer change has replaced some of them |
 | `GET /history` | Each window's p99 and depth, newest first. It takes `limit`, and `from` set to the last page's `next` |
 | `GET /events` | Server-sent `changed` events, which say to read the status again |
 | `GET /healthz` | 200 while it's serving |

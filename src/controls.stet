@@ -1,4 +1,5 @@
 // The routes by which an engineer sees the depth, and reads and changes the settings.
+import error
 import server/http { Anyone, NoLimit, Request, Response }
 import server/rules
 import server/verbs { Verbs }
@@ -18,19 +19,34 @@ fn status(_: Anyone) -> Status { Traffic.status() }
 
 fn show(_: Anyone) -> Settings { database.state().settings }
 
-// Responds with 200 once the settings are in force, or with 202 if they're saved but still waiting
-// for commands to finish.
+// Responds with 200 once the change is in force, with 202 if it's saved but still waiting for
+// commands to finish, or with 409 if a newer change has replaced some of it meanwhile.
 fn change(_: Anyone<NoLimit>, request: Request, patch: http.Patch<Settings>) -> Response {
-  saved = database.write(request, rules.no_caller(), (state, _) => {
+  _ = database.write(request, rules.no_caller(), (state, _) => {
     // allow(mass-assignment): an engineer may set every field.
     state.settings = patch.applied_to(state.settings)
-    http.json_of(200, state.settings)
+    http.empty(204)
   })
 
   traffic.work_added.wake_all()
+
+  // Other engineers can save during the wait, so the reply is about the settings that it saw last.
+  var saved = database.state().settings
   is_in_force = traffic.settled.wait_until(max_wait_for_settings, () => {
-    Traffic.has_settled_on(database.state().settings)
+    saved = database.state().settings
+    Traffic.has_settled_on(saved)
   })
 
-  if is_in_force { saved } else { http.json_of(202, database.state().settings) }
+  if not is_kept(patch, saved) {
+    fail error.conflict("a newer change has replaced some of this one", code: "replaced")
+  }
+
+  http.json_of(if is_in_force { 200 } else { 202 }, saved)
+}
+
+// Whether the settings have every value that the patch gives. It can only fail to apply if they
+// don't, by crossing the floor and the ceiling.
+fn is_kept(patch: http.Patch<Settings>, saved: Settings) -> Bool {
+  // allow(mass-assignment): the result is only compared.
+  (patch.applied_to(saved) catch _ { return false }) == saved
 }

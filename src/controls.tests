@@ -100,3 +100,17 @@ test "each engineer is told what has become of their change" (
     )
   })
 }
+
+test "a change that's repeated with its idempotency key isn't made again" {
+  with_server(() => {
+    retrying = anonymous().with_header("idempotency-key", "0b6f3c1e-7d52-4a89-9c04-e1f2a3b4c5d6")
+    first = retrying.patch("/settings", `{"ceiling":5}`)
+    again = retrying.patch("/settings", `{"ceiling":5}`)
+    expect again.status() == 200 and again.body == first.body
+    expect retrying.patch("/settings", `{"floor":1}`).text_at("error") == "key_reused"
+
+    expect patch_settings(`{"ceiling":9}`).status() == 200
+    expect retrying.patch("/settings", `{"ceiling":5}`).text_at("error") == "replaced"
+    expect anonymous().get("/settings").int_at("ceiling") == 9
+  })
+}
