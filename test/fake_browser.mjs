@@ -18,6 +18,7 @@ function tags(html, name = "\\w+") {
 class Input {
   #value;
   #defaultValue;
+  readOnly = false;
 
   constructor({ name, value }) {
     this.name = name;
@@ -135,9 +136,18 @@ export class Tab {
 
   field(name) { return this.element("settings").inputs.find((input) => input.name === name); }
 
+  canType() { return this.element("settings").inputs.every((input) => !input.readOnly); }
+
+  type(values) {
+    for (const [name, value] of Object.entries(values)) {
+      assert(!this.field(name).readOnly, `${name} can't be edited`);
+      this.field(name).value = value;
+    }
+  }
+
   // Types the values into the form, and presses its button.
   submit(values) {
-    for (const [name, value] of Object.entries(values)) this.field(name).value = value;
+    this.type(values);
     const form = this.element("settings");
     assert(form.canSubmit, "the form has no button");
     assert(!form.dispatchEvent(new Event("submit", { cancelable: true })), "the tab left the page");

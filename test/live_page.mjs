@@ -192,3 +192,20 @@ test("the page goes on after its event stream is refused, as by a gateway during
   await change({ floor: 5 });
   await eventually(() => [figure("Depth"), isOffline()], ["5", false]);
 });
+
+test("a ceiling can be taken back while it waits", async () => {
+  await change({ floor: 2, window_ms: 60_000 });
+  await change({ floor: 1 });
+  const commands = Promise.all([sendCommand(), sendCommand()]);
+  await eventually(() => heldCommands.length, 2);
+  tab.submit({ ceiling: 1 });
+  await eventually(() => figure("Depth"), "2 → 1");
+
+  await eventually(() => tab.canType(), true);
+  tab.submit({ ceiling: 64 });
+  await eventually(() => [figure("Depth"), outcome()], ["2", "In force."]);
+  assert.equal((await saved()).ceiling, 64);
+
+  for (const command of heldCommands) command.end("{}");
+  await commands;
+});
