@@ -209,3 +209,42 @@ test("a ceiling can be taken back while it waits", async () => {
   for (const command of heldCommands) command.end("{}");
   await commands;
 });
+
+test("while any reply is slow, the form shows no old verdict, and loses nothing that's typed", async () => {
+  const firstEdits = { accepted: { target_us: 11 }, refused: { target_us: 0 }, lost: { target_us: 12 } };
+  const laterEdits = { target_us: 2500, floor: 3, ceiling: 9, cut_factor: 0.75, window_ms: 200 };
+  const usual = tab.network;
+  const defaults = await saved();
+  for (const [fate, firstEdit] of Object.entries(firstEdits)) {
+    for (const [name, value] of Object.entries(laterEdits)) {
+      tab.submit(defaults);
+      await eventually(async () => [await saved(), outcome()], [defaults, "In force."]);
+
+      let deliver;
+      tab.network = async (path, send) => {
+        const response = await send();
+        if (path !== "/settings" || deliver) return response;
+        await new Promise((resume) => (deliver = resume));
+        if (fate === "lost") throw new TypeError("the connection broke");
+        return response;
+      };
+
+      tab.submit(firstEdit);
+      await eventually(() => Boolean(deliver), true);
+      const whileWaiting = outcome();
+      const typesEarly = tab.canType();
+      if (typesEarly) tab.type({ [name]: value });
+      deliver();
+      await sleep(50);
+      await eventually(() => tab.canType(), true);
+      if (!typesEarly) tab.type({ [name]: value });
+      assert.equal(tab.field(name).value, `${value}`, `${name} was lost to a reply that was ${fate}`);
+      assert.notEqual(whileWaiting, "In force.");
+
+      tab.network = usual;
+      tab.submit(name === "target_us" ? {} : { target_us: 13 });
+      const expected = { ...defaults, target_us: 13, [name]: value };
+      await eventually(async () => [await saved(), outcome()], [expected, "In force."]);
+    }
+  }
+});
