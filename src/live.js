@@ -61,8 +61,13 @@ async function apply(inputs) {
   return response.status === 202 ? "Saved, and waiting for commands to finish." : "In force.";
 }
 
+// A reply fills the form in, so the form takes no more edits until it has come.
 element("settings").addEventListener("submit", async (event) => {
   event.preventDefault();
   const inputs = [...event.target.querySelectorAll("input")];
+  if (inputs.some((input) => input.readOnly)) return;
+  for (const input of inputs) input.readOnly = true;
+  element("outcome").textContent = "Applying…";
   element("outcome").textContent = await apply(inputs).catch(() => "The server didn't answer.");
+  for (const input of inputs) input.readOnly = false;
 });

@@ -248,3 +248,16 @@ test("while any reply is slow, the form shows no old verdict, and loses nothing 
     }
   }
 });
+
+test("pressing Apply twice sends one change", async () => {
+  let sent = 0;
+  tab.network = (path, send) => {
+    if (path === "/settings") sent++;
+    return send();
+  };
+
+  tab.submit({ floor: 2 });
+  tab.submit({});
+  await eventually(outcome, "In force.");
+  assert.equal(sent, 1);
+});
