@@ -96,6 +96,8 @@ export class Tab {
   #origin;
   #elements = new Map();
   #closing = new AbortController();
+  #now = 0;
+  #timers = [];
 
   // Replace this to delay or refuse a request. `send` passes it on to the server.
   network = (_path, send) => send();
@@ -114,6 +116,8 @@ export class Tab {
       document: { getElementById: (id) => this.#elements.get(id) ?? null },
       fetch: (path, options) => this.fetch(path, options),
       setTimeout: (callback, ms) => void this.wait(ms).then(callback),
+      setInterval: (callback, ms) => this.#every(ms, callback),
+      AbortSignal: { timeout: (ms) => this.#timeLimit(ms) },
       EventSource: new Proxy(EventSource, { construct: (_, [path]) => new EventSource(this, path) }),
     });
   }
@@ -125,11 +129,39 @@ export class Tab {
     return sleep(ms, null, { signal: this.#closing.signal }).catch(() => new Promise(() => {}));
   }
 
+  // Intervals and time limits run only here, so polling can't hide an event that a test waits for.
+  async skipSeconds(seconds) {
+    for (let left = seconds; left > 0; left--) {
+      this.#now += 1000;
+      const due = this.#timers.filter((timer) => timer.at <= this.#now);
+      this.#timers = this.#timers.filter((timer) => timer.at > this.#now);
+      for (const timer of due) timer.run();
+      await sleep(20);
+    }
+  }
+
+  #after(ms, run) { this.#timers.push({ at: this.#now + ms, run }); }
+
+  #every(ms, callback) {
+    this.#after(ms, () => {
+      this.#every(ms, callback);
+      callback();
+    });
+  }
+
+  #timeLimit(ms) {
+    const limit = new AbortController();
+    this.#after(ms, () => limit.abort());
+    return limit.signal;
+  }
+
   async fetch(path, options = {}) {
     const headers = { ...options.headers, "sec-fetch-site": "same-origin" };
     if (options.method) headers.origin = this.#origin;
-    const signal = this.#closing.signal;
-    return this.network(path, () => fetch(this.#origin + path, { ...options, headers, signal }));
+    const signal = AbortSignal.any([this.#closing.signal, options.signal].filter(Boolean));
+    const timedOut = new Promise((_, reject) => options.signal?.addEventListener("abort", reject));
+    const send = () => fetch(this.#origin + path, { ...options, headers, signal });
+    return Promise.race([this.network(path, send), timedOut]);
   }
 
   element(id) { return this.#elements.get(id); }

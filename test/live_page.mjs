@@ -261,3 +261,12 @@ test("pressing Apply twice sends one change", async () => {
   await eventually(outcome, "In force.");
   assert.equal(sent, 1);
 });
+
+test("the figures are marked as old while the server hangs", async () => {
+  proxy.kill("SIGSTOP");
+  await tab.skipSeconds(20);
+  await eventually(isOffline, true);
+
+  proxy.kill("SIGCONT");
+  await eventually(isOffline, false);
+});
