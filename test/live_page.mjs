@@ -270,3 +270,27 @@ test("the figures are marked as old while the server hangs", async () => {
   proxy.kill("SIGCONT");
   await eventually(isOffline, false);
 });
+
+test("whichever requests go silent, old figures are marked and the form is answered", async () => {
+  const paths = ["/events", "/panel", "/settings"];
+  const subsets = paths.reduce((found, path) => found.flatMap((set) => [set, [...set, path]]), [[]]);
+  let floor = 1;
+  for (const silent of subsets) {
+    tab.close();
+    tab = new Tab();
+    const usual = tab.network;
+    tab.network = (path, send) => (silent.includes(path) ? new Promise(() => {}) : send());
+    await tab.open(origin);
+    await change({ floor: ++floor });
+    tab.submit({ target_us: floor });
+    await tab.skipSeconds(20);
+
+    const isHonest = () => figure("Depth") === `${floor}` || isOffline();
+    const isAnswered = () => ["In force.", "The server didn't answer."].includes(outcome());
+    await eventually(() => [silent, isHonest(), isAnswered(), tab.canType()], [silent, true, true, true]);
+
+    tab.network = usual;
+    await tab.skipSeconds(20);
+    await eventually(() => figure("Depth"), `${floor}`);
+  }
+});
