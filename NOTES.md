@@ -37,7 +37,8 @@
   waiting for commands to finish are replaced by newer ones.
 - History has an entry for each window with samples and for each change of settings, and keeps the
   newest 100,000. If the disk fails, tuning goes on, and the log says that entries were lost.
-- The page marks its figures as old while it can't follow the server, and keeps trying.
+- The page marks its figures as old while it can't follow the server, and keeps trying. If the
+  server goes silent, that takes up to 15 s.
 - The page's form sends only the fields that were edited. After Apply, the others show what's saved,
   even if the edits were refused. It takes no more edits until the reply has come.
 - The first run starts at the floor, and a later one at the depth of the newest history entry.

@@ -90,7 +90,7 @@ the built program against a real socket (test/live_device.py). They alone cover:
 
 test/live_page.sh runs the page's script against the built program: live updates, the form, refusals
 and a restart. It uses a small stand-in for a browser, so nothing checks how the page looks in a
-real one. It needs Node.js 20 or later, as `nodejs` or named by `NODEJS`, and is skipped without it.
+real one. It needs Node.js 20.3 or later, as `nodejs` or named by `NODEJS`, and is skipped without it.
 
 ### Checked at run time
 

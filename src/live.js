@@ -1,5 +1,10 @@
 const element = (id) => document.getElementById(id);
 
+// The limit is longer than the 5 s that a change of settings may wait for commands to finish.
+const request = (path, options) => fetch(path, { ...options, signal: AbortSignal.timeout(10_000) });
+
+let isStreamBroken = false;
+
 // One fetch runs at a time, so an old panel can't replace a newer one.
 let isStale = false;
 let isFetching = false;
@@ -11,10 +16,10 @@ async function refresh() {
   while (isStale) {
     isStale = false;
     try {
-      const response = await fetch("/panel");
+      const response = await request("/panel");
       if (!response.ok) throw new Error(response.statusText);
       element("panel").innerHTML = await response.text();
-      element("offline").hidden = true;
+      element("offline").hidden = !isStreamBroken;
     } catch {
       element("offline").hidden = false;
       isStale = true;
@@ -26,8 +31,12 @@ async function refresh() {
 
 function watch() {
   const events = new EventSource("/events");
-  events.addEventListener("changed", refresh);
+  events.addEventListener("changed", () => {
+    isStreamBroken = false;
+    refresh();
+  });
   events.addEventListener("error", () => {
+    isStreamBroken = true;
     element("offline").hidden = false;
     // A browser reconnects after a broken connection, but gives up for good after a refusal.
     if (events.readyState === EventSource.CLOSED) setTimeout(watch, 2000);
@@ -35,6 +44,9 @@ function watch() {
 }
 
 watch();
+
+// A stream whose server has hung looks the same as one with no news, so ask now and then anyway.
+setInterval(refresh, 5000);
 
 const isEdited = (input) => input.value !== input.defaultValue;
 
@@ -45,7 +57,7 @@ function fill(inputs, settings) {
 // Only edited fields are sent, so this doesn't undo what another engineer has set.
 async function apply(inputs) {
   const edited = inputs.filter(isEdited);
-  const response = await fetch("/settings", {
+  const response = await request("/settings", {
     method: "PATCH",
     headers: { "content-type": "application/json" },
     body: JSON.stringify(Object.fromEntries(edited.map((input) => [input.name, Number(input.value)]))),
@@ -53,7 +65,7 @@ async function apply(inputs) {
   const reply = await response.json();
   if (!response.ok) {
     // The edits may clash with a setting that has changed since the form was filled in.
-    const saved = await fetch("/settings");
+    const saved = await request("/settings");
     if (saved.ok) fill(inputs.filter((input) => !isEdited(input)), await saved.json());
     return reply.message;
   }

@@ -115,7 +115,7 @@ export class Tab {
     vm.runInNewContext(`"use strict";${await script.text()}`, {
       document: { getElementById: (id) => this.#elements.get(id) ?? null },
       fetch: (path, options) => this.fetch(path, options),
-      setTimeout: (callback, ms) => void this.wait(ms).then(callback),
+      setTimeout: (callback, ms) => void Promise.race([this.wait(ms), this.#skipped(ms)]).then(callback),
       setInterval: (callback, ms) => this.#every(ms, callback),
       AbortSignal: { timeout: (ms) => this.#timeLimit(ms) },
       EventSource: new Proxy(EventSource, { construct: (_, [path]) => new EventSource(this, path) }),
@@ -141,6 +141,8 @@ export class Tab {
   }
 
   #after(ms, run) { this.#timers.push({ at: this.#now + ms, run }); }
+
+  #skipped(ms) { return new Promise((resume) => this.#after(ms, resume)); }
 
   #every(ms, callback) {
     this.#after(ms, () => {

@@ -1,5 +1,5 @@
 #!/bin/sh
-# Runs the engineer's page against the built proxy. It needs Node.js 20 or later, as `nodejs` or
+# Runs the engineer's page against the built proxy. It needs Node.js 20.3 or later, as `nodejs` or
 # named by NODEJS.
 nodejs=${NODEJS:-nodejs}
 if ! command -v "$nodejs" >/dev/null; then
