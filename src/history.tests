@@ -1,5 +1,7 @@
 import server/saved_state
-import server/scenarios { Peers, anonymous, checkpoint, power_loss, set_disk_fault, start, wait }
+import server/scenarios {
+  Peers, anonymous, checkpoint, power_loss, send_sigterm, set_disk_fault, start, wait,
+}
 import ./rig { FakeDevice, burst, depth, patch_settings, start_at_depth, with_server }
 
 with scenarios, Peers = FakeDevice {}
@@ -77,5 +79,19 @@ test "a full or slow disk doesn't hold up a cut" {
     run_window(200ms)
     expect depth() == 4
     set_disk_fault(:ok)
+  })
+}
+
+test "a clean shutdown saves the cuts that were waiting for a slow disk" {
+  with_server(() => {
+    start_at_depth(16)
+    set_disk_fault(:slow(2s))
+    run_window(200ms)
+    run_window(200ms)
+    expect depth() == 4
+    send_sigterm()
+    set_disk_fault(:ok)
+    start([])
+    expect depth() == 4
   })
 }
