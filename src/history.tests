@@ -95,3 +95,36 @@ test "a clean shutdown saves the cuts that were waiting for a slow disk" {
     expect depth() == 4
   })
 }
+
+// Adds up the entries that the log says it couldn't save.
+fn reported_lost(log: [Text]) -> Int {
+  log
+    .filter_map(line => line.cut_text("couldn't save history entries=").1?.cut(' ').0.to_int())
+    .sum()
+}
+
+test "however slow the disk is at a shutdown, each change of depth is saved or reported as lost" {
+  disk_delay = each(1ms, 150ms, 700ms, 4s, 20s)
+  raises = each(1, 2, 7)
+  with_server(() => {
+    start_at_depth(1)
+    expect patch_settings(`{"window_ms":100}`).status() == 200
+    wait(1s)
+    set_disk_fault(:slow(disk_delay))
+    since = checkpoint()
+    for _ in 0..raises {
+      _ = burst(1, 10ms)
+      wait(110ms)
+    }
+
+    expect depth() == 1 + raises
+    send_sigterm()
+    set_disk_fault(:ok)
+    start([])
+
+    saved = depth() - 1
+    lost = reported_lost(since.log_lines())
+    expect saved + lost >= raises
+    if disk_delay < 1s { expect saved == raises and lost == 0 }
+  })
+}
