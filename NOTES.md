@@ -36,7 +36,8 @@
   bounds it moves to the nearer one, and that doesn't count as a cut. Settings that are still
   waiting for commands to finish are replaced by newer ones.
 - History has an entry for each window with samples and for each change of settings, and keeps the
-  newest 100,000. If the disk fails, tuning goes on, and the log says that entries were lost.
+  newest 100,000. If the disk fails, tuning goes on, and the log says that entries were lost. A
+  shutdown waits up to 5 s for the disk to take the last of them.
 - The page marks its figures as old while it can't follow the server, and keeps trying. If the
   server goes silent, that takes up to 15 s.
 - The page's form sends only the fields that were edited. After Apply, the others show what's saved,

@@ -22,11 +22,12 @@ pub fn last_depth(state: State) -> Depth {
   state.history.get(newest_number(state))?.depth else state.settings.floor
 }
 
-// A failure is only logged, since tuning can go on without its record.
+// A failure is only logged, since tuning can go on without its record. A shutdown gives it 5 s.
 pub fn save(entries: [Entry]) {
-  database.change(rules.no_caller(), (state, _) => {
+  if entries.is_empty() { return }
+  as_cleanup(() => database.change(rules.no_caller(), (state, _) => {
     for entry in entries { append(edit state, entry, keep: max_entries) }
-  }) catch e {
+  })) catch e {
     logging.warn("couldn't save history", [("entries", "{entries.size}"), ("error", "{e}")])
   }
 }

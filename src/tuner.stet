@@ -15,8 +15,8 @@ const max_unsaved_entries = 10_000
 
 // History is saved by a second task, so that a slow disk can't hold up a cut.
 pub fn run() {
-  _ = queue.Queue<Entry>.new(max_unsaved_entries).with_handle(
-    unsaved => tasks.all(
+  queue.Queue<Entry>.new(max_unsaved_entries).with_handle(unsaved => {
+    _ = tasks.all(
       () => keep_tuning(entry => {
         if not queue.try_put(unsaved, entry) {
           logging.warn("the disk is too slow, so history has a gap")
@@ -26,7 +26,10 @@ pub fn run() {
         history.save(entries)
       },
     )
-  )
+
+    // A shutdown stops both tasks, however many entries are still waiting.
+    history.save(queue.drain(unsaved))
+  })
 }
 
 fn keep_tuning(record: fn(Entry)) {
