@@ -5,6 +5,7 @@ import http.client
 import http.server
 import json
 import os
+import socket
 import subprocess
 import threading
 import time
@@ -22,8 +23,15 @@ class Device(http.server.BaseHTTPRequestHandler):
     lock = threading.Lock()
     busy = 0
     most_busy = 0
+    answers_unread = False
 
     def do_POST(self):
+        if Device.answers_unread:
+            self.wfile.write(b"HTTP/1.1 200 OK\r\ncontent-length: 2\r\n\r\n{}")
+            time.sleep(0.2)  # Closing at once could destroy the answer before it's read.
+            self.close_connection = True
+            return
+
         body = self.rfile.read(int(self.headers["content-length"]))
         with Device.lock:
             Device.busy += 1
@@ -113,9 +121,19 @@ def test_largest_commands():
     assert call("POST", "/commands", command + b" ")[0] == 413
 
 
+def test_write_that_is_answered_unread():
+    Device.answers_unread = True
+    command = json.dumps({"op": "write", "lba": 0, "data": "A" * 1_900_000})
+    reply = call("POST", "/commands", command)
+    assert reply[0] == 502, reply
+    Device.answers_unread = False
+
+
 def main():
     http.server.ThreadingHTTPServer.request_queue_size = 64
     device = http.server.ThreadingHTTPServer(("127.0.0.1", 0), Device)
+    # A small buffer, so that the system can't take a large command on the device's behalf.
+    device.socket.setsockopt(socket.SOL_SOCKET, socket.SO_RCVBUF, 65_536)
     threading.Thread(target=device.serve_forever, daemon=True).start()
     environment = {**os.environ, "DEVICE_URL": f"http://127.0.0.1:{device.server_port}/nvme0"}
     proxy = subprocess.Popen([os.environ["PROGRAM"]], env=environment, stdout=subprocess.PIPE)
@@ -123,6 +141,7 @@ def main():
         assert proxy.stdout.readline().startswith(b"ready")
         test_tuning()
         test_largest_commands()
+        test_write_that_is_answered_unread()
     finally:
         proxy.terminate()
     assert proxy.wait(15) == 0
