@@ -24,6 +24,9 @@ pub fn Device.send(self, command: [u8]) -> web.SendResult {
 
   claim last web.Client.send returned outcome and identical(result, outcome)
 
+  // A command is never reported as done if the device is known not to have taken all of it.
+  claim if result is :response(answer) and answer.ok() { not answer.upload_incomplete }
+
   @api.send("/", web.Request { method: "POST", body: :bytes(json_type, command), effect: :once })
 }
 
