@@ -31,8 +31,9 @@ anyone who can reach the proxy can write to the device.**
 | `GET /healthz` | 200 while it's serving |
 
 The proxy itself answers a command with 503 if it wasn't sent, because the device is unreachable or
-it waited 30 s in line. It answers 502 if the device's answer was lost or over 16 MiB, and 504 if
-none came in 30 s. After those two the command may have run.
+it waited 30 s in line. It answers 502 if the device's answer was lost or over 16 MiB, or was a
+success for a command that it hadn't taken whole. It answers 504 if no answer came in 30 s. After
+those two the command may have run.
 
 | Setting | Default | Range |
 |-|-|-|

@@ -22,12 +22,23 @@ pub fn Device.send(self, command: [u8]) -> web.SendResult {
       and sent == command
   }
 
-  claim last web.Client.send returned outcome and identical(result, outcome)
+  claim last web.Client.send returned outcome
+    and if outcome is :response(answer) and answer.ok() and answer.upload_incomplete {
+      result is :lost(_)
+    } else {
+      identical(result, outcome)
+    }
 
   // A command is never reported as done if the device is known not to have taken all of it.
   claim if result is :response(answer) and answer.ok() { not answer.upload_incomplete }
 
-  @api.send("/", web.Request { method: "POST", body: :bytes(json_type, command), effect: :once })
+  call = web.Request { method: "POST", body: :bytes(json_type, command), effect: :once }
+  outcome = @api.send("/", call)
+  if outcome is :response(answer) and answer.ok() and answer.upload_incomplete {
+    return :lost(:early_success(answer.status))
+  }
+
+  outcome
 }
 
 const json_type = "application/json"
@@ -47,6 +58,8 @@ pub fn reply(take outcome: web.SendResult) -> Response {
     :response(answer) => relay(answer)
     :not_sent(_) | :invalid(_) => fail error.new(503, code: "device_unreachable")
     :timed_out | :canceled(_) => fail error.new(504, "the device didn't answer in time")
+    :lost(:early_success(_)) =>
+      fail error.new(502, "the device answered without taking the whole command")
     :lost(_) | :truncated(_, _) | :too_large(_, _) =>
       fail error.new(502, "the device's answer was lost")
   }
