@@ -44,3 +44,9 @@ test "a device's JSON is passed on as JSON" {
   (_, result) = exchange("HTTP/1.1 200 OK\r\ncontent-type: {label}\r\ncontent-length: 1\r\n\r\n1")
   expect reply(result).get_header("content-type") == "application/json"
 }
+
+test "a sequence of JSON values isn't passed on as one" {
+  (_, result) =
+    exchange("HTTP/1.1 200 OK\r\ncontent-type: application/jsonl\r\ncontent-length: 3\r\n\r\n1\n2")
+  expect reply(result).get_header("content-type") == "application/octet-stream"
+}
