@@ -50,3 +50,19 @@ test "a sequence of JSON values isn't passed on as one" {
     exchange("HTTP/1.1 200 OK\r\ncontent-type: application/jsonl\r\ncontent-length: 3\r\n\r\n1\n2")
   expect reply(result).get_header("content-type") == "application/octet-stream"
 }
+
+test "an answer is labeled as JSON just when its media type is, however that's spelled" {
+  (media_type, expected) = each(
+    ("application/json", "application/json"),
+    ("application/json-seq", "application/octet-stream"),
+    ("application/jso", "application/octet-stream"),
+    ("x-application/json", "application/octet-stream"),
+    ("text/html", "application/octet-stream"),
+    ("", "application/octet-stream"),
+  )
+
+  spelled = if each(false, true) { media_type.upper_ascii() } else { "{media_type}" }
+  parameters = each("", ";charset=utf-8", " ; charset=UTF-8", `; like="application/json"`)
+  answer = web.reply(200, "1", [("content-type", "{spelled}{parameters}")])
+  expect reply(answer).get_header("content-type") == expected
+}
