@@ -25,8 +25,8 @@
   keeps its place if it's already at the device.
 - A command stops counting as in flight once its call times out or its connection breaks, though the
   device may still be working on it. The same goes for commands sent before a restart.
-- Only the device's status and body are passed back. A body that it doesn't label as JSON is sent as
-  application/octet-stream.
+- Only the device's status and body are passed back. A body that it doesn't label as
+  application/json is sent as application/octet-stream.
 - Latency runs from sending a command to the end of the device's answer. Time in line isn't counted.
 - A command that fails, or gets a status other than 2xx, is a sample only if it took longer than the
   target. So a device that refuses quickly isn't sent more.

@@ -68,7 +68,8 @@ pub fn reply(take outcome: web.SendResult) -> Response {
 // Anything but JSON is labeled as plain bytes, so that a device can't serve a page as this site.
 fn relay(take answer: web.Response) -> Response {
   if answer.body.is_empty() { return http.empty(answer.status) }
-  is_json = answer.header("content-type") is some(label) and label.starts_with(json_type)
+  (media_type, _) = (answer.header("content-type") else "").cut(';')
+  is_json = media_type.trim().equals_no_case_ascii(json_type)
   http.bytes(
     answer.status,
     if is_json { json_type } else { "application/octet-stream" },
