@@ -26,13 +26,13 @@ pub fn last_depth(state: State) -> Depth {
 pub fn save(entries: [Entry]) {
   if entries.is_empty() { return }
   as_cleanup(() => database.change(rules.no_caller(), (state, _) => {
-    for entry in entries { append(edit state, entry, keep: max_entries) }
+    for entry in entries { append(edit state, entry) }
   })) catch e {
     logging.warn("couldn't save history", [("entries", "{entries.size}"), ("error", "{e}")])
   }
 }
 
-fn append(edit state: State, entry: Entry, keep: Int) {
+fn append(edit state: State, entry: Entry, keep: Int = max_entries) {
   number = newest_number(state) + 1
   state.history.insert(number, entry)
   for expired in state.history.all().through(number - keep).keys() { state.history.remove(expired) }

@@ -22,6 +22,13 @@ test "only the newest entries are kept" {
   expect state.history.all().keys() == [3, 4, 5] and last_depth(state) == 5
 }
 
+test "the 100,000th newest entry is kept, and the one before it isn't" {
+  var state = State {}
+  for number in [1, 2, 100_000] { state.history.insert(number, entry(1)) }
+  append(edit state, entry(1))
+  expect state.history.all().keys() == [2, 100_000, 100_001]
+}
+
 test "an entry can't be rewritten" {
   var before = State {}
   append(edit before, entry(1), keep: 3)
