@@ -2,17 +2,29 @@
 
 ## Open questions
 - **What does the device speak?** SPEC.md doesn't say. We assume one HTTP endpoint that takes a
-  command as a JSON POST, and look only at the command's `op`.
+  command as a JSON POST, and look only at the command's `op`. A device that ignores the case of
+  names could take `{"op":"read","OP":"format"}` for a format. Should we refuse that?
+- **Does the device always say how long its answer is?** An answer that ends only by the connection
+  closing is passed on as whole, as HTTP says. So if such a device dies halfway through a read, the
+  client gets 200 and half of the data. We could answer 502 instead, but then to all of its answers.
+- **Is a command still in flight once we've given up on it?** We say no, and free its place when its
+  call times out or its connection breaks, or at a restart. The device may still be working on it,
+  and then has more than the depth. Keeping the place would let lost commands block the queue.
 - **What happens to a cut while more commands are in flight than the new depth?** They can't be
   recalled, so cutting at once would break rule 1. We hold new commands back at once, and change
   the depth in one step when enough have finished. A lower ceiling waits in the same way.
 - **Is a window a time or a count?** We take it as a time, since SPEC.md has any number of commands
   finishing in one.
 - **Should a slow command that was sent before a cut count after it?** We count it in the window
-  that it finishes in. So one spell of overload can cut the depth in two windows running.
+  that it finishes in. So one burst can cut the depth in every window until it has drained, as far
+  as the floor. And commands that hang don't count yet, so the depth can rise while they do. We
+  could instead ignore commands sent before the last cut, and count overdue ones as slow.
+- **Should new settings drop the window that's running?** We drop it, since its samples were taken
+  under the old ones. So a script that changes them more often than once a window stops all tuning.
+  We could instead keep the window unless the depth or the window's length changes.
 
 ## Rules that must always hold
-1. The device never has more of our commands in flight than the current depth.
+1. We never have more commands in flight to the device than the current depth.
 2. Depth stays between the floor and the ceiling, and is never zero.
 3. Depth is cut at most once per window, however many slow commands finish in it.
 4. A window's p99 is the smallest sample that at least 99 percent of its samples don't exceed.
@@ -23,10 +35,10 @@
 ## Other rules
 - Commands wait in the order that they came. One whose client leaves is dropped from the line, but
   keeps its place if it's already at the device.
-- A command stops counting as in flight once its call times out or its connection breaks, though the
-  device may still be working on it. The same goes for commands sent before a restart.
+- A shutdown goes on sending commands for about 8 s, and waits for those at the device. Any that are
+  still in line then get 504, though they weren't sent, and the exit code is 143.
 - Only the device's status and body are passed back. A body that it doesn't label as
-  application/json is sent as application/octet-stream.
+  application/json is sent as application/octet-stream. A status outside 200 to 599 is an error.
 - Latency runs from sending a command to the end of the device's answer. Time in line isn't counted.
 - A command that fails, or gets a status other than 2xx, is a sample only if it took longer than the
   target. So a device that refuses quickly isn't sent more.

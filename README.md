@@ -18,7 +18,8 @@ Open http://127.0.0.1:8080 to watch the depth and latency, and to change the set
 
 `HOST` and `PORT` say where it listens, and `DATA` is the folder for its settings and history
 (`data` by default). Each change of depth is logged with its window's p99. **Nobody signs in, so
-anyone who can reach the proxy can write to the device.**
+anyone who can reach the proxy can write to the device.** If `HOST` isn't a loopback address, set
+`HOSTS` to the proxy's names, or another site's page could reach it through an engineer's browser.
 
 | Route | What it does |
 |-|-|
@@ -41,6 +42,10 @@ those two the command may have run.
 | `floor`, `ceiling` | 1, 64 | 1 to 65,536, with the floor at most the ceiling |
 | `cut_factor` | 0.5 | 0.001 to 0.999 |
 | `window_ms` | 1,000 | 10 to 60,000 |
+
+A window's samples are kept in memory, at up to 50 bytes each. So 60 s of 100,000 commands a second
+needs about 300 MB. The limit on open files bounds the commands in flight and in line, whatever the
+depth is: 20,000 files allow about 5,600. More get 503, and so does a new watcher of `/events`.
 
 ## What's proved, and what's only tested
 
@@ -70,16 +75,19 @@ Commands:
 - A request sends its command only while its own ticket is in flight. It gives that place up only
   after its call has ended, and no other code can use the device's client or free a place.
 - A command is handed to the HTTP client at most once, unchanged, and marked as never to be
-  repeated. If a whole answer comes back, the route returns its status and body.
+  repeated. If a whole answer comes back, the route returns its status and body, except that it
+  never reports success for a command that the device is known not to have taken whole.
 
 Where the proofs stop:
 - They say what may happen, and not when. That a waiting command wakes up, that windows end on time
   and that saved settings come into force are only tested.
 - "Its call has ended" is as the proxy sees it. A device may still be working on a command that
   timed out. That a client who leaves doesn't end the call early is only tested.
+- "A whole answer" is as HTTP sees it. One with no stated length may have been cut short.
 - When a place is given up isn't proved for a request that panics or is stopped by a limit.
 - They're about one run with one gate, and trust Stet's libraries. That all cores share that gate is
-  only tested. A restart begins a new window, and if the tuner panics it loses the samples so far.
+  only tested. A restart begins a new window. If the tuner panics or runs out of memory, it loses
+  the samples so far, and judges that window by the rest.
 
 ### Only tested
 
@@ -87,11 +95,13 @@ Beside those, tests run the whole server against a fake device with scripted del
 the built program against a real socket (test/live_device.py). They alone cover:
 - Measuring latency, telling a success from a failure, and the sliding p99 that engineers see.
 - Refusing what isn't a read or a write, the proxy's own error replies, and content types.
-- Saving settings and history, restarts, the log, live events, and the page's markup and charts.
+- Saving settings and history, the replies to changes that overlap, shutdowns and restarts.
+- The log, live events, and the page's markup and charts.
 
-test/live_page.sh runs the page's script against the built program: live updates, the form, refusals
-and a restart. It uses a small stand-in for a browser, so nothing checks how the page looks in a
-real one. It needs Node.js 20.3 or later, as `nodejs` or named by `NODEJS`, and is skipped without it.
+test/live_page.sh runs the page's script against the built program: live updates, the form,
+refusals, slow or silent requests and a restart. It uses a small stand-in for a browser, so nothing
+checks how the page looks in a real one. It needs Node.js 20.3 or later, as `nodejs` or named by
+`NODEJS`, and is skipped without it.
 
 ### Checked at run time
 
