@@ -1,57 +1,75 @@
 # Notes
 
 ## Open questions
-- **What does the device speak?** SPEC.md doesn't say. We assume one HTTP endpoint that takes a
-  command as a JSON POST, and look only at the command's `op`. A device that ignores the case of
-  names could take `{"op":"read","OP":"format"}` for a format. Should we refuse that?
-- **Does the device always say how long its answer is?** An answer that ends only by the connection
-  closing is passed on as whole, as HTTP says. So if such a device dies halfway through a read, the
-  client gets 200 and half of the data. We could answer 502 instead, but then to all of its answers.
-- **Is a command still in flight once we've given up on it?** We say no, and free its place when its
-  call times out or its connection breaks, or at a restart. The device may still be working on it,
-  and then has more than the depth. Keeping the place would let lost commands block the queue.
-- **What happens to a cut while more commands are in flight than the new depth?** They can't be
-  recalled, so cutting at once would break rule 1. We hold new commands back at once, and change
-  the depth in one step when enough have finished. A lower ceiling waits in the same way.
-- **Is a window a time or a count?** We take it as a time, since SPEC.md has any number of commands
-  finishing in one.
-- **Should a slow command that was sent before a cut count after it?** We count it in the window
-  that it finishes in. So one burst can cut the depth in every window until it has drained, as far
-  as the floor. And commands that hang don't count yet, so the depth can rise while they do. We
-  could instead ignore commands sent before the last cut, and count overdue ones as slow.
-- **Should new settings drop the window that's running?** We drop it, since its samples were taken
-  under the old ones. So a script that changes them more often than once a window stops all tuning.
-  We could instead keep the window unless the depth or the window's length changes.
+None.
 
 ## Rules that must always hold
-1. We never have more commands in flight to the device than the current depth.
-2. Depth stays between the floor and the ceiling, and is never zero.
-3. Depth is cut at most once per window, however many slow commands finish in it.
+1. We never have more commands in flight to the device than the current depth, even during or after
+   a sweep.
+2. Depth stays between the floor and the ceiling, and is never zero, even during or after a sweep.
+3. Depth is cut at most once per window, however many slow commands finish in it. A sweep's moves
+   aren't cuts.
 4. A window's p99 is the smallest sample that at least 99 percent of its samples don't exceed.
 5. At the end of a window, depth goes up by one if the p99 is under the target, and is cut by the
    factor if it's over.
 6. A command reaches the device at most once and unchanged, and its client gets the device's answer.
+7. Every command sent during a sweep's finished step counts in that step exactly once, and no other
+   command does.
+8. A sweep's recommended depth is the smallest qualifying one within 5 percent of the best
+   qualifying throughput.
 
 ## Other rules
+Commands:
+- The device is one HTTP endpoint that takes a command as a JSON POST. We look only at a command's
+  `op`, so `{"op":"read","OP":"format"}` is sent, though a device that ignores case could misread it.
 - Commands wait in the order that they came. One whose client leaves is dropped from the line, but
   keeps its place if it's already at the device.
+- A command stops being in flight when its call times out or its connection breaks, or at a restart.
+  The device may still be working on it, and then has more than the depth.
 - A shutdown goes on sending commands for about 8 s, and waits for those at the device. Any that are
   still in line then get 504, though they weren't sent, and the exit code is 143.
 - Only the device's status and body are passed back. A body that it doesn't label as
   application/json is sent as application/octet-stream. A status outside 200 to 599 is an error.
+- An answer that ends only by the connection closing is passed on as whole, as HTTP says. So if such
+  a device dies halfway through a read, the client gets 200 and half of the data.
+
+Tuning:
+- A window is a length of time, and not a count of commands.
 - Latency runs from sending a command to the end of the device's answer. Time in line isn't counted.
 - A command that fails, or gets a status other than 2xx, is a sample only if it took longer than the
   target. So a device that refuses quickly isn't sent more.
+- A command counts in the window that it finishes in, even if it was sent before a cut. So one burst
+  can cut the depth in every window until it has drained, and the depth can rise while commands hang.
 - A cut rounds down. A window with no samples, or with a p99 exactly on the target, changes nothing.
-- No window runs while a cut waits for commands to finish. The next begins when the cut lands.
-- New settings drop the window that's running and begin another. If the depth is outside the new
-  bounds it moves to the nearer one, and that doesn't count as a cut. Settings that are still
-  waiting for commands to finish are replaced by newer ones.
+- A cut or a lower ceiling holds new commands back at once, and changes the depth in one step when
+  those in flight fit. No window runs while it waits. The next begins when it lands.
+- New settings drop the window that's running and begin another, so changing them more often than
+  once a window stops all tuning. If the depth is outside the new bounds it moves to the nearer one,
+  and that doesn't count as a cut. Settings that are still waiting for commands to finish are
+  replaced by newer ones.
 - History has an entry for each window with samples and for each change of settings, and keeps the
   newest 100,000. If the disk fails, tuning goes on, and the log says that entries were lost. A
   shutdown waits up to 5 s for the disk to take the last of them.
-- The page marks its figures as old while it can't follow the server, and keeps trying. If the
-  server goes silent, that takes up to 15 s.
-- The page's form sends only the fields that were edited. After Apply, the others show what's saved,
-  even if the edits were refused. It takes no more edits until the reply has come.
 - The first run starts at the floor, and a later one at the depth of the newest history entry.
+
+Sweeps:
+- One sweep runs at a time. It pauses tuning and drops the running window, but a waiting cut or
+  waiting settings land first.
+- A step begins with nothing in flight, sends commands at its depth for `step_ms`, and then holds new
+  ones back until its own have all ended. Commands in line keep their order and their time limit.
+- A step qualifies if it reached its depth, completed something, had no failures, and has a p99 at or
+  under the target that was saved at the sweep's start. Only a sweep that's done recommends a depth,
+  and that changes no setting.
+- A cancel, or a change to a setting's value, leaves a sweep `canceled`. A restart leaves it
+  `interrupted`. Its finished steps are kept, and an unfinished one isn't.
+- However a sweep ends, the depth returns to where tuning left it, or to the nearer bound, once the
+  commands in flight fit. A new window then begins.
+- A sweep's moves are logged. Neither they nor its commands appear in history or affect tuning, even
+  if a command outlasts the sweep. Its commands do count in the sliding p99.
+- The newest 100 sweeps are kept.
+
+The page:
+- It marks its figures as old while it can't follow the server, and keeps trying. If the server goes
+  silent, that takes up to 15 s.
+- Its settings form sends only the fields that were edited. After Apply, the others show what's
+  saved, even if the edits were refused. It takes no more edits until the reply has come.

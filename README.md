@@ -3,7 +3,7 @@
 A proxy that finds how many commands to keep outstanding at a storage device. It forwards clients'
 reads and writes, with at most `depth` in flight. At the end of each window it raises the depth by
 one if the window's p99 latency is under the target, and cuts it by a factor if it's over.
-NOTES.md has the finer rules, and the questions that SPEC.md leaves open.
+NOTES.md has the finer rules.
 
 ## Running it
 
