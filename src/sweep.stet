@@ -1,0 +1,74 @@
+// A sweep's measurements at each of several depths, and the depth that they recommend.
+import json { Json }
+import ./tuning { Depth, Settings }
+
+pub type Depths = List<Depth>
+  where 1 <= it.size <= 32 and is_rising(it), "must be 1 to 32 depths, each higher than the last"
+
+pub type StepMillis = Int where 100 <= it <= 60_000
+pub type Label = Text where it.char_count() <= 100, "must be at most 100 characters"
+
+pub type Progress = running | done | canceled | interrupted
+
+// What was measured at one depth. A p99 is none if it had no samples.
+pub data Step {
+  depth: Depth,
+  most_in_flight: Size,
+  completed: Size,
+  failed: Size,
+  elapsed_us: Int,
+  per_second: Size,
+  p99_us: Int?,
+  read_p99_us: Int?,
+  write_p99_us: Int?,
+}
+
+pub Step is Json { writes_null = true }
+
+pub data Sweep {
+  label: Label?,
+  started_at: Moment,
+  target_us: Int,
+  depths: Depths,
+  step_ms: StepMillis,
+  state: Progress = :running,
+  steps: List<Step> = [],  // Those that have finished.
+}
+
+// Why a step doesn't qualify.
+pub type Flaw = not_reached | had_failures | nothing_completed | over_target
+
+fn is_rising(depths: [Depth]) -> Bool { depths.is_sorted() and Set.of(depths).size == depths.size }
+
+// The floor, each doubling of it below the ceiling, and the ceiling.
+pub fn default_depths(settings: Settings) -> Depths {
+  var depths = List<Depth>(), next = Int(settings.floor)
+  while next < settings.ceiling {
+    depths.push(next)
+    next *= 2
+  }
+
+  depths.push(settings.ceiling)
+  depths
+}
+
+fn Step.reached_depth(self) -> Bool { @most_in_flight >= @depth }
+
+// Returns none if the step qualifies.
+pub fn Step.flaw(self, target_us: Int) -> Flaw? {
+  if not @reached_depth() { return :not_reached }
+  if @failed > 0 { return :had_failures }
+  if @completed == 0 { return :nothing_completed }
+  if @p99_us is some(p99_us) and p99_us <= target_us { none } else { :over_target }
+}
+
+// The smallest qualifying depth with at least 95 percent of the best qualifying throughput.
+pub fn Sweep.recommended(self) -> Depth? {
+  if @state != :done { return none }
+  qualifying = @steps.filter(step => step.flaw(@target_us) is none)
+  best = try qualifying.max_by(step => step.per_second)
+  near_best = qualifying.filter(step => 100 * step.per_second >= 95 * best.per_second)
+  near_best.min_by(step => step.depth)?.depth
+}
+
+pub fn Sweep.needs_more_load(self) -> Bool { @steps.any(step => not step.reached_depth()) }

@@ -1,0 +1,75 @@
+const target_us = 1000
+
+// A step that qualifies.
+fn good(depth: Depth, per_second: Size) -> Step {
+  Step {
+    depth,
+    most_in_flight: depth,
+    completed: per_second,
+    failed: 0,
+    elapsed_us: 1_000_000,
+    per_second,
+    p99_us: 500,
+    read_p99_us: 500,
+    write_p99_us: none,
+  }
+}
+
+fn done(steps: [Step]) -> Sweep {
+  Sweep {
+    label: none,
+    started_at: Moment.epoch(),
+    target_us,
+    depths: steps.map(step => step.depth),
+    step_ms: 1000,
+    state: :done,
+    steps: copy steps,
+  }
+}
+
+fn close_race() -> Sweep { done([good(2, 949), good(4, 950), good(8, 1000)]) }
+
+test "95 percent of the best throughput is enough, and less isn't" {
+  expect close_race().recommended() == 4 and not close_race().needs_more_load()
+}
+
+test "a p99 on the target qualifies, and one that's over it doesn't" {
+  var sweep = close_race()
+  sweep.steps[1].p99_us = target_us
+  expect sweep.recommended() == 4
+  sweep.steps[1].p99_us = target_us + 1
+  expect sweep.recommended() == 8
+}
+
+test "a step with a failure doesn't set the throughput to match" {
+  var sweep = close_race()
+  sweep.steps[2].failed = 1
+  expect sweep.recommended() == 2
+}
+
+test "a depth that wasn't reached isn't recommended, and calls for more load" {
+  var sweep = close_race()
+  sweep.steps[1].most_in_flight = 3
+  expect sweep.recommended() == 8 and sweep.needs_more_load()
+}
+
+test "only a sweep that's done has a recommendation" {
+  state = each(Progress.running, :canceled, :interrupted)
+  expect Sweep { ..close_race(), state }.recommended() is none
+}
+
+expect done([good(1, 0)]).recommended() is none
+expect done([good(1, 7), good(2, 7), good(4, 3)]).recommended() == 1
+
+// A device that takes over a second for each command still qualifies.
+expect done([Step { ..good(1, 0), completed: 1 }]).recommended() == 1
+
+expect default_depths(Settings {}) == [1, 2, 4, 8, 16, 32, 64]
+expect default_depths(Settings { floor: 3, ceiling: 20 }) == [3, 6, 12, 20]
+expect default_depths(Settings { floor: 8, ceiling: 8 }) == [8]
+expect default_depths(Settings { ceiling: 65_536 }).size == 17
+
+test "the default depths run from the floor to the ceiling" (settings: Settings) {
+  depths = default_depths(settings)
+  expect depths.first() == settings.floor and depths.last() == settings.ceiling
+}
