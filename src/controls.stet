@@ -4,6 +4,7 @@ import server/http { Anyone, NoLimit, Request, Response }
 import server/rules
 import server/verbs { Verbs }
 import ./state { database }
+import ./sweeps
 import ./traffic { Status, Traffic }
 import ./tuning { Settings }
 
@@ -15,7 +16,7 @@ pub fn add_routes(edit router: http.Router<()>) {
   router.write("PATCH /settings", change)
 }
 
-fn status(_: Anyone) -> Status { Traffic.status() }
+fn status(_: Anyone) -> Status { Traffic.status(sweeps.running_id(database.state())) }
 
 fn show(_: Anyone) -> Settings { database.state().settings }
 
@@ -24,7 +25,9 @@ fn show(_: Anyone) -> Settings { database.state().settings }
 fn change(_: Anyone<NoLimit>, request: Request, patch: http.Patch<Settings>) -> Response {
   _ = database.write(request, rules.no_caller(), (state, _) => {
     // allow(mass-assignment): an engineer may set every field.
-    state.settings = patch.applied_to(state.settings)
+    changed = patch.applied_to(state.settings)
+    if changed != state.settings { sweeps.end_running(edit state, :canceled) }
+    state.settings = changed
     http.empty(204)
   })
 

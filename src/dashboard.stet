@@ -6,6 +6,7 @@ import server/updates
 import server/verbs { Verbs }
 import ./history
 import ./state { database }
+import ./sweeps
 import ./traffic { Traffic }
 import ./view
 
@@ -20,14 +21,16 @@ pub fn add_routes(edit router: http.Router<()>) {
 }
 
 fn panel() -> Html {
-  newest = database.state().history.all().reversed().limit(charted_entries).values()
-  view.panel(Traffic.status(), newest.reversed())
+  state = database.state()
+  newest = state.history.all().reversed().limit(charted_entries).values()
+  view.panel(Traffic.status(sweeps.running_id(state)), newest.reversed())
 }
 
 // Sends `changed` as soon as a history entry is saved, and within a second of any other change. A
 // change that's undone between two checks still sends one, since it adds an entry or a command.
 fn watch(_: Anyone, edit out: http.Stream, request: Request) {
   updates.notify_on_change(request, "", edit out, () => {
-    (history.newest_number(database.state()), Traffic.status())
+    state = database.state()
+    (history.newest_number(state), Traffic.status(sweeps.running_id(state)))
   })
 }

@@ -17,6 +17,7 @@ import ./device { Device }
 import ./gate { Gate }
 import ./history
 import ./state { database }
+import ./sweeps
 import ./traffic { LiveTraffic, Traffic }
 import ./tuner
 import ./tuning
@@ -38,6 +39,7 @@ fn add_routes(edit router: http.Router<()>) {
   controls.add_routes(edit router)
   dashboard.add_routes(edit router)
   history.add_routes(edit router)
+  sweeps.add_routes(edit router)
   router.background(tuner.run)
   router.health("/healthz", () => true)
 }
@@ -54,6 +56,7 @@ fn main() {
   // Check the settings first, since opening the data may upgrade it, and that can't be undone.
   http_config.validate(host)
   with saved_state.Store = database.open() {
+    sweeps.mark_interrupted()
     gate = Gate(database.state().settings, history.last_depth(database.state()), Clock.monotonic())
     with Traffic = LiveTraffic(gate), settings.Given = settings.give(device) {
       cores.each(config.core_count(port), _ => serve(host, port, http_config))

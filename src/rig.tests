@@ -62,3 +62,9 @@ pub fn start_at_depth(depth: Int) {
   expect patch_settings("\{\"floor\":{depth},\"target_us\":100000\}").status() == 200
   expect patch_settings(`{"floor":1}`).status() == 200
 }
+
+pub fn start_sweep(body: Str) -> Reply { anonymous().post("/sweeps", body) }
+
+pub fn get_sweep(id: Int) -> Reply { anonymous().get("/sweeps/{id}") }
+
+pub fn cancel_sweep(id: Int) -> Reply { anonymous().post("/sweeps/{id}/cancel", "") }

@@ -3,6 +3,7 @@ import json { Json }
 import server/saved_state { Tx }
 import server/store
 import ./latencies { Summary }
+import ./sweep { Sweep }
 import ./tuning { Depth, Settings }
 
 // The end of a window that had samples, or new settings coming into force.
@@ -19,6 +20,7 @@ pub Entry is Json { writes_null = true }
 pub type State {
   pub settings: Settings = Settings {},
   pub history: store.Table<Int, Entry> = store.Table(),  // numbered from 1, oldest first
+  pub sweeps: store.Table<Int, Sweep> = store.Table(),   // likewise
 }
 
 pub State is store.Tables
@@ -28,12 +30,18 @@ pub const database = saved_state.Database<State>.new()
 pub State is saved_state.Stored {
   fn rules(before: State, after: State, edit tx: Tx) {
     // The settings' own type keeps them valid.
-    State { settings: _, history } = after
+    State { settings: _, history, sweeps } = after
 
     none_edited = history.all_changes(before.history, (_, old_entry, new_entry) => {
       old_entry is none or new_entry is none
     })
 
     tx.guard_rule("history is never rewritten", none_edited)
+
+    newest = sweeps.all().reversed().limit(1).values()
+    tx.guard_rule(
+      "no setting changes while a sweep runs",
+      after.settings == before.settings or newest.all(sweep => sweep.state != :running),
+    )
   }
 }

@@ -69,6 +69,7 @@ pub data Status {
   received: Int,       // How many commands have come since the server started.
   recent: Summary,     // The sliding window.
   settings: Settings,  // Those in force.
+  sweep: Int?,         // The id of the one that's running.
 }
 
 pub Status is Json { writes_null = true }
@@ -183,7 +184,7 @@ fn LiveTraffic.has_settled_on(self, saved: Settings) -> Bool {
   @gate.settings == saved and @gate.planned_settings() == saved
 }
 
-fn LiveTraffic.status(self) -> Status {
+fn LiveTraffic.status(self, sweep: Int?) -> Status {
   Status {
     depth: @gate.depth,
     next_depth: if @gate.plan is some(plan) and plan.depth < @gate.depth {
@@ -196,6 +197,7 @@ fn LiveTraffic.status(self) -> Status {
     received: @last_ticket,
     recent: @recent,
     settings: @gate.settings,
+    sweep,
   }
 }
 
