@@ -4,6 +4,8 @@
 // Commands in flight can't be recalled, so the depth changes in two steps. `end_window` or
 // `configure` makes a plan, which holds new commands back at once if it's for a lower depth.
 // `settle` carries it out when the commands in flight fit.
+//
+// A sweep calls `hold` and `start_step` in turn, and then `resume`, which plans the way back.
 must only panic explicitly
 
 import ./latencies { Summary }
@@ -12,16 +14,23 @@ import ./tuning { Depth, Settings }
 // Stands for one command, from when it arrives until it has been answered or given up.
 pub type Ticket = Int
 
-pub data Plan {
-  depth: Depth,
-  settings: Settings,
-  window: Summary?,  // The window that called for it, or none if new settings did.
-  due: MonotonicTime,
+pub type Reason = window(Summary) | new_settings | end_of_sweep
+
+pub data Plan { depth: Depth, settings: Settings, reason: Reason, due: MonotonicTime }
+
+// The window that called for the plan, if one did.
+pub fn Plan.window(self) -> Summary? {
+  if @reason is :window(window) { window } else { none }
 }
+
+// A sweep holds every new command back, except while one of its steps is sending.
+pub type Mode = tuning | holding | stepping
 
 pub type Gate {
   pub readonly settings: Settings,
   pub readonly depth: Depth,
+  pub readonly tuned_depth: Depth,  // Where tuning left the depth, which a sweep doesn't change.
+  pub readonly mode: Mode = :tuning,
   pub readonly window_start: MonotonicTime,
   pub readonly plan: Plan? = none,
   pub readonly in_flight: Set<Ticket> = Set(),
@@ -29,6 +38,18 @@ pub type Gate {
 }
   claim @in_flight.size <= @depth
   claim @settings.floor <= @depth <= @settings.ceiling
+  claim @settings.floor <= @tuned_depth <= @settings.ceiling
+  // No window runs or ends at a sweep's depth, and nothing moves the depth under a step.
+  claim if (@mode == :tuning and @plan is none) or @plan?.reason is some(:window(_)) {
+    @depth == @tuned_depth
+  }
+  claim if @mode == :stepping { @plan is none }
+  claim every method {
+    if @mode == :holding {
+      every ticket in @in_flight { (old @in_flight).has(ticket) }
+    }
+  }
+  claim every method except [hold, start_step, resume] { @mode == old @mode }
   // Room is never made by forgetting a command that's still at the device.
   claim every method except [leave] {
     every ticket in old @in_flight { @in_flight.has(ticket) }
@@ -39,36 +60,42 @@ pub type Gate {
   }
   // No command waits while there's room for it.
   claim @waiting.is_empty()
+    or @mode == :holding
     or @in_flight.size == @depth
     or (@plan is some(plan) and @in_flight.size >= plan.depth)
   claim if @plan is some(plan) {
     plan.settings.allows(plan.depth) and plan.due >= @window_start
   }
   // A window's plan comes after a whole window, and follows from its p99. New settings move the
-  // depth only as far as their nearer bound.
+  // depth only as far as their nearer bound, and a sweep's end only puts it back.
   claim if @plan is some(plan) {
-    if plan.window is some(window) {
+    if plan.reason is :window(window) {
       plan.settings == @settings
         and plan.due - @window_start >= @settings.window()
         and plan.depth == @settings.next_depth(@depth, window.p99_us)
     } else {
-      plan.depth == min(max(@depth, plan.settings.floor), plan.settings.ceiling)
+      plan.depth == min(max(@tuned_depth, plan.settings.floor), plan.settings.ceiling)
+        and (plan.reason == :new_settings or plan.settings == @settings)
     }
   }
   // With the claim on `settle`, these keep any two cuts a whole window apart.
   claim every method { @window_start >= old @window_start }
   claim every method except [settle] {
-    @depth == old @depth and @settings == old @settings and @window_start == old @window_start
+    @tuned_depth == old @tuned_depth
+      and @settings == old @settings
+      and @window_start == old @window_start
   }
+  claim every method except [settle, start_step] { @depth == old @depth }
   // Commands that come and go never make, change or drop a plan.
-  claim every method except [end_window, configure, settle] { @plan == old @plan }
+  claim every method except [end_window, configure, settle, resume] { @plan == old @plan }
 
 // Starts as near to `depth` as the settings allow.
 pub fn Gate.new(settings: Settings, depth: Depth, now: MonotonicTime) -> Gate {
   claim result.depth == min(max(depth, settings.floor), settings.ceiling)
   claim result.settings == settings and result.window_start == now and result.plan is none
 
-  Gate { settings, depth: settings.nearest_depth(depth), window_start: now }
+  nearest = settings.nearest_depth(depth)
+  Gate { settings, depth: nearest, tuned_depth: nearest, window_start: now }
 }
 
 // Puts a command in flight if there's room, and otherwise at the back of the line.
@@ -79,7 +106,7 @@ pub fn Gate.arrive(edit self, ticket: Ticket) {
     @waiting.items() == old @waiting.items() + [ticket] and @in_flight == old @in_flight
   }
 
-  has_room = @in_flight.size < limit(@depth, @plan)
+  has_room = @in_flight.size < limit(@depth, @plan, @mode)
   if has_room { @in_flight.add(ticket) } else { @waiting.push_back(ticket) }
 }
 
@@ -98,21 +125,25 @@ pub fn Gate.leave(edit self, ticket: Ticket) -> List<Ticket> {
     }
 
   if not @in_flight.swap_remove(ticket) { @waiting.retain(other => other != ticket) }
-  admit(edit @in_flight, edit @waiting, limit(@depth, @plan))
+  admit(edit @in_flight, edit @waiting, limit(@depth, @plan, @mode))
 }
 
-// Returns how long this window has still to run, or none if a plan has ended it.
+// Returns how long this window has still to run, or none if a plan or a sweep has ended it.
 pub fn Gate.window_left(self, now: MonotonicTime) -> Duration? {
-  if @plan is none { max(@settings.window() - (now - @window_start), 0s) } else { none }
+  if @plan is none and @mode == :tuning {
+    max(@settings.window() - (now - @window_start), 0s)
+  } else {
+    none
+  }
 }
 
-// Plans the next depth, unless it's too early or there's a plan already.
+// Plans the next depth, unless it's too early, a sweep is running or there's a plan already.
 pub fn Gate.end_window(edit self, now: MonotonicTime, window: Summary) {
   claim went_in_order([], old self, self)
-  claim if old @plan is none and now - @window_start >= @settings.window() {
+  claim if old @plan is none and @mode == :tuning and now - @window_start >= @settings.window() {
     @plan is some(plan)
       and plan.depth == @settings.next_depth(@depth, window.p99_us)
-      and plan.window == window
+      and plan.reason == :window(window)
       and plan.due == now
   } else {
     @plan == old @plan
@@ -120,16 +151,16 @@ pub fn Gate.end_window(edit self, now: MonotonicTime, window: Summary) {
 
   if @window_left(now) != 0s { return }
   depth = @settings.next_depth(@depth, window.p99_us)
-  @plan = Plan { depth, settings: @settings, window, due: now }
+  @plan = Plan { depth, settings: @settings, reason: :window(window), due: now }
 }
 
 // The settings that will be in force once any plan has been carried out.
 pub fn Gate.planned_settings(self) -> Settings { @plan?.settings else @settings }
 
 // Whether `configure` would make a plan. It replaces a plan for other settings, but a window's plan
-// has to be carried out first.
+// has to be carried out first, and a sweep's step has to stop sending.
 pub fn Gate.would_adopt(self, settings: Settings) -> Bool {
-  @plan?.window is none and settings != @planned_settings()
+  @mode != :stepping and @plan?.window() is none and settings != @planned_settings()
 }
 
 // Returns any commands that only the replaced plan was holding back.
@@ -137,18 +168,21 @@ pub fn Gate.configure(edit self, settings: Settings) -> List<Ticket> {
   claim went_in_order(result, old self, self)
 
   // It never displaces a window's plan, or starts the window again for the same settings.
-  claim if (old @plan)?.window is none and settings != ((old @plan)?.settings else @settings) {
+  claim if @mode != :stepping
+      and (old @plan)?.window() is none
+      and settings != ((old @plan)?.settings else @settings) {
     @plan is some(plan)
       and plan.settings == settings
-      and plan.window is none
+      and plan.reason == :new_settings
       and plan.due == @window_start
   } else {
     @plan == old @plan
   }
 
   if not @would_adopt(settings) { return [] }
-  @plan = Plan { depth: settings.nearest_depth(@depth), settings, window: none, due: @window_start }
-  admit(edit @in_flight, edit @waiting, limit(@depth, @plan))
+  depth = settings.nearest_depth(@tuned_depth)
+  @plan = Plan { depth, settings, reason: :new_settings, due: @window_start }
+  admit(edit @in_flight, edit @waiting, limit(@depth, @plan, @mode))
 }
 
 pub fn Gate.can_settle(self, now: MonotonicTime) -> Bool {
@@ -160,6 +194,7 @@ pub fn Gate.settle(edit self, now: MonotonicTime) -> List<Ticket> {
   claim went_in_order(result, old self, self)
   claim if old @plan is some(plan) and old @in_flight.size <= plan.depth and now >= plan.due {
     @depth == plan.depth
+      and @tuned_depth == plan.depth
       and @settings == plan.settings
       and @plan is none
       and plan.due <= @window_start <= now
@@ -167,37 +202,100 @@ pub fn Gate.settle(edit self, now: MonotonicTime) -> List<Ticket> {
     identical(self, old self) and result.is_empty()
   }
 
-  // No sample is missed between two windows, unless a cut or new settings came between them.
+  // No sample is missed between two windows, unless a cut, new settings or a sweep came between
+  // them.
   claim if old @plan is some(plan) and @plan is none {
-    @window_start == if plan.window is none or @depth < old @depth { now } else { plan.due }
+    @window_start == if plan.window() is none or @depth < old @depth { now } else { plan.due }
   }
 
   // A cut takes a whole window, and starts a new one.
-  claim if @depth < old @depth and @settings == old @settings {
+  claim if @tuned_depth < old @tuned_depth and @settings == old @settings {
     now - old @window_start >= @settings.window() and @window_start == now
   }
 
   // Nor can new settings be used to cut sooner. They only lower a depth that's over their ceiling.
-  claim if @depth < old @depth and @settings != old @settings { @depth == @settings.ceiling }
+  claim if @tuned_depth < old @tuned_depth and @settings != old @settings {
+    @depth == @settings.ceiling
+  }
 
   plan = @plan else return []
   if not @can_settle(now) { return [] }
 
-  // What finished while a cut or new settings waited says nothing about them. Otherwise the windows
+  // What finished while a plan waited says nothing about its depth or its settings. Other windows
   // meet, so that no sample is missed.
-  starts_afresh = plan.depth < @depth or plan.window is none
+  starts_afresh = plan.depth < @depth or plan.window() is none
   @window_start = if starts_afresh { now } else { plan.due }
   @depth = plan.depth
+  @tuned_depth = plan.depth
   @settings = plan.settings
   @plan = none
-  admit(edit @in_flight, edit @waiting, @depth)
+  admit(edit @in_flight, edit @waiting, limit(@depth, @plan, @mode))
+}
+
+// Holds new commands back for a sweep, and drops the window. A plan that's waiting still lands.
+pub fn Gate.hold(edit self) {
+  claim @mode == :holding and went_in_order([], old self, self)
+
+  @mode = :holding
+}
+
+// Whether a sweep is holding commands back, and none is left in flight.
+pub fn Gate.is_drained(self) -> Bool { @mode == :holding and @in_flight.is_empty() }
+
+pub fn Gate.can_start_step(self, depth: Depth) -> Bool {
+  @is_drained() and @plan is none and @settings.allows(depth)
+}
+
+// Moves to the depth of a sweep's step if it can. Returns the commands that then go.
+pub fn Gate.start_step(edit self, depth: Depth) -> List<Ticket> {
+  claim went_in_order(result, old self, self)
+  claim if old @mode == :holding
+      and old @in_flight.size == 0
+      and @plan is none
+      and @settings.floor <= depth <= @settings.ceiling {
+    @mode == :stepping and @depth == depth
+  } else {
+    identical(self, old self)
+  }
+
+  if not @can_start_step(depth) { return [] }
+  @mode = :stepping
+  @depth = depth
+  admit(edit @in_flight, edit @waiting, depth)
+}
+
+// Ends a sweep, and plans the way back to the tuned depth. Returns the commands that go meanwhile.
+pub fn Gate.resume(edit self) -> List<Ticket> {
+  claim @mode == :tuning and went_in_order(result, old self, self)
+  claim if old @mode != :tuning and old @plan is none {
+    @plan is some(plan) and plan.reason == :end_of_sweep and plan.depth == @tuned_depth
+  } else {
+    @plan == old @plan
+  }
+
+  if @mode == :tuning { return [] }
+  @mode = :tuning
+
+  // A plan that's already waiting starts from the tuned depth, and begins a window too.
+  if @plan is none {
+    @plan = Plan {
+      depth: @tuned_depth,
+      settings: @settings,
+      reason: :end_of_sweep,
+      due: @window_start,
+    }
+  }
+
+  admit(edit @in_flight, edit @waiting, limit(@depth, @plan, @mode))
 }
 
 // A new command may go only while fewer than this are in flight.
-fn limit(depth: Depth, plan: Plan?) -> Depth { min(depth, plan?.depth else depth) }
+fn limit(depth: Depth, plan: Plan?, mode: Mode) -> Size {
+  if mode == :holding { 0 } else { min(depth, plan?.depth else depth) }
+}
 
 // Moves commands from the front of the line until `most` are in flight, and returns them.
-fn admit(edit in_flight: Set<Ticket>, edit waiting: Deque<Ticket>, most: Depth) -> List<Ticket> {
+fn admit(edit in_flight: Set<Ticket>, edit waiting: Deque<Ticket>, most: Size) -> List<Ticket> {
   claim in_flight.size <= max(old in_flight.size, most)
   claim waiting.is_empty() or in_flight.size >= most
   claim result + waiting.items() == old waiting.items()

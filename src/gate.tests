@@ -104,3 +104,53 @@ test "newer settings replace those that are waiting, but not a cut" {
   gate.end_window(at(1s), slow)
   expect gate.configure(Settings { ..usual, ceiling: 9 }) == [] and gate.plan?.depth == 1
 }
+
+// A gate that tuning left at a depth of 3, in a step that commands 1 to 9 have arrived at.
+fn stepping_gate(depth: Depth) -> Gate {
+  var gate = busy_gate(depth: 3, commands: 0)
+  gate.hold()
+  for ticket in 1..=9 { gate.arrive(ticket) }
+  expect gate.start_step(depth).size == depth
+  gate
+}
+
+test "a step begins with nothing in flight, and the line keeps its order" {
+  var gate = busy_gate(depth: 1, commands: 4)
+  gate.hold()
+  expect gate.start_step(2) == [] and gate.leave(1) == []
+  expect gate.start_step(65) == [] and gate.start_step(2) == [2, 3]
+  expect gate.leave(3) == [4] and gate.depth == 2 and gate.tuned_depth == 1
+}
+
+test "no window ends during a sweep, and a new one begins after it" {
+  var gate = stepping_gate(depth: 1)
+  gate.end_window(at(5s), slow)
+  expect gate.plan is none and gate.resume() == []
+  expect gate.settle(at(6s)) == [2, 3] and gate.depth == 3 and gate.window_start == at(6s)
+}
+
+test "a cut that's waiting lands before a sweep's first step, and the sweep returns to it" {
+  var gate = busy_gate(depth: 4, commands: 0)
+  gate.end_window(at(1s), slow)
+  gate.hold()
+  gate.arrive(1)
+  expect gate.start_step(8) == [] and gate.settle(at(1s)) == [] and gate.start_step(8) == [1]
+  _ = gate.resume()
+  _ = gate.settle(at(2s))
+  expect gate.depth == 2
+}
+
+test "the depth returns from a deeper step once the commands in flight fit" {
+  var gate = stepping_gate(depth: 4)
+  expect gate.resume() == [] and gate.settle(at(1s)) == [] and gate.depth == 4
+  expect gate.leave(1) == [] and gate.settle(at(1s)) == [] and gate.depth == 3
+  expect gate.leave(2) == [5]
+}
+
+test "settings that come as a sweep ends start from the tuned depth, and not the step's" {
+  (settings, expected) = each((Settings { ceiling: 2 }, 2), (Settings { ceiling: 9 }, 3))
+  var gate = stepping_gate(depth: each(1, 8))
+  _ = gate.resume()
+  _ = gate.configure(settings)
+  expect gate.plan?.depth == expected
+}

@@ -59,7 +59,7 @@ pub data Batch {
 }
 
 // A plan that has been carried out.
-pub data Step { depth_before: Depth, plan: Plan }
+pub data Move { depth_before: Depth, plan: Plan }
 
 pub data Status {
   depth: Depth,
@@ -138,7 +138,7 @@ fn LiveTraffic.collect(edit self) -> Batch {
 
 fn LiveTraffic.end_window(edit self, now: MonotonicTime, window: Summary) {
   claim if @gate.plan != old @gate.plan {
-    @gate.plan is some(plan) and plan.window == window and plan.due == now
+    @gate.plan is some(plan) and plan.reason == :window(window) and plan.due == now
   }
 
   @gate.end_window(now, window)
@@ -146,13 +146,13 @@ fn LiveTraffic.end_window(edit self, now: MonotonicTime, window: Summary) {
 
 fn LiveTraffic.configure(edit self, settings: Settings) { wake(@gate.configure(settings)) }
 
-fn LiveTraffic.settle(edit self) -> Step? {
+fn LiveTraffic.settle(edit self) -> Move? {
   // Each change is reported as it happened, for the log and the history.
-  claim if result is some(step) {
-    step.plan == old @gate.plan
-      and step.depth_before == old @gate.depth
-      and step.plan.depth == @gate.depth
-      and step.plan.settings == @gate.settings
+  claim if result is some(move) {
+    move.plan == old @gate.plan
+      and move.depth_before == old @gate.depth
+      and move.plan.depth == @gate.depth
+      and move.plan.settings == @gate.settings
       and @gate.window_start >= old @gate.window_start
   } else {
     identical(@gate, old @gate)
@@ -167,10 +167,10 @@ fn LiveTraffic.settle(edit self) -> Step? {
 
   now = Clock.monotonic()
   if not @gate.can_settle(now) { return none }
-  step = Step { depth_before: @gate.depth, plan: try @gate.plan }
+  move = Move { depth_before: @gate.depth, plan: try @gate.plan }
   wake(@gate.settle(now))
   settled.wake_all()
-  step
+  move
 }
 
 fn LiveTraffic.window_left(self, now: MonotonicTime) -> Duration? { @gate.window_left(now) }

@@ -6,7 +6,7 @@ import tasks
 import ./history
 import ./latencies { Latencies, Summary, in_window }
 import ./state { database, Entry }
-import ./traffic { Step, Traffic }
+import ./traffic { Move, Traffic }
 
 // The sliding p99 that engineers see is worked out at least this often.
 const refresh_interval = 500ms
@@ -80,10 +80,10 @@ fn tune(edit latencies: Latencies, record: fn(Entry)) {
     Traffic.end_window(batch.now, window)
   }
 
-  if Traffic.settle() is some(step) {
-    log(step)
-    is_idle = step.plan.window?.samples == 0
-    if not is_idle { record(entry_for(step)) }
+  if Traffic.settle() is some(move) {
+    log(move)
+    is_idle = move.plan.window()?.samples == 0
+    if not is_idle { record(entry_for(move)) }
   }
 
   if summarize(latencies, sliding_start, batch.now) is some(recent) { Traffic.show_recent(recent) }
@@ -99,21 +99,21 @@ fn summarize(latencies: Latencies, start: MonotonicTime, end: MonotonicTime) -> 
   cores.compute(() => latencies.summary(start, end))
 }
 
-fn entry_for(step: Step) -> Entry {
+fn entry_for(move: Move) -> Entry {
   Entry {
     at: Clock.now(),
-    depth_before: step.depth_before,
-    depth: step.plan.depth,
-    target_us: step.plan.settings.target_us,
-    window: step.plan.window,
+    depth_before: move.depth_before,
+    depth: move.plan.depth,
+    target_us: move.plan.settings.target_us,
+    window: move.plan.window(),
   }
 }
 
-fn log(step: Step) {
-  if step.plan.depth == step.depth_before { return }
-  depths: List<(LogLine, Int)> = [("from", step.depth_before), ("to", step.plan.depth)]
-  if step.plan.window is some(Summary { samples, p99_us: some(p99_us) }) {
-    target_us = step.plan.settings.target_us
+fn log(move: Move) {
+  if move.plan.depth == move.depth_before { return }
+  depths: List<(LogLine, Int)> = [("from", move.depth_before), ("to", move.plan.depth)]
+  if move.plan.window() is some(Summary { samples, p99_us: some(p99_us) }) {
+    target_us = move.plan.settings.target_us
     reasons: List<(LogLine, Int)> = [
       ("p99_us", p99_us),
       ("target_us", target_us),
