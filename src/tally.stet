@@ -1,0 +1,62 @@
+// What the commands of a sweep's step have done so far.
+
+import ./percentile
+import ./sweep { Step, StepMillis }
+import ./tuning { Depth }
+
+pub type Op = read | write
+
+pub type Tally {
+  pub readonly depth: Depth,
+  pub readonly step_ms: StepMillis,
+  pub readonly started: MonotonicTime,
+  pub readonly last_ended: MonotonicTime,
+  pub readonly most_in_flight: Size = 0,
+  pub readonly sent: Size = 0,
+  pub readonly completed: Size = 0,
+  pub readonly read_samples: List<Int> = [],
+  pub readonly write_samples: List<Int> = [],
+}
+
+pub fn Tally.new(depth: Depth, step_ms: StepMillis, now: MonotonicTime) -> Tally {
+  Tally { depth, step_ms, started: now, last_ended: now }
+}
+
+// Returns how long the step goes on sending commands, or none once its time is up.
+pub fn Tally.time_left(self, now: MonotonicTime) -> Duration? {
+  left = Duration.from_ms(@step_ms) - (now - @started)
+  if left > 0s { left } else { none }
+}
+
+pub fn Tally.note_in_flight(edit self, commands: Size) {
+  @most_in_flight = max(@most_in_flight, commands)
+}
+
+// The command counts as failed unless it's completed, so one whose request is stopped isn't missed.
+pub fn Tally.count_sent(edit self) { @sent += 1 }
+
+pub fn Tally.count_completed(edit self) { @completed += 1 }
+
+pub fn Tally.add_sample(edit self, op: Op, latency_us: Int) {
+  match op {
+    :read => @read_samples.push(latency_us)
+    :write => @write_samples.push(latency_us)
+  }
+}
+
+pub fn Tally.note_ended(edit self, now: MonotonicTime) { @last_ended = now }
+
+pub fn Tally.to_step(self) -> Step {
+  elapsed_us = max((@last_ended - @started).micros(), @step_ms * 1000)
+  Step {
+    depth: @depth,
+    most_in_flight: @most_in_flight,
+    completed: @completed,
+    failed: Size.of(@sent - @completed) else panic("only a command that was sent can complete"),
+    elapsed_us,
+    per_second: @completed * 1_000_000 / elapsed_us,
+    p99_us: percentile.p99(@read_samples + @write_samples),
+    read_p99_us: percentile.p99(@read_samples),
+    write_p99_us: percentile.p99(@write_samples),
+  }
+}
