@@ -7,6 +7,7 @@ import web
 import server/http { Anyone, NoLimit, Response }
 import server/verbs { Verbs }
 import ./device { Device }
+import ./tally { Op }
 import ./traffic { Traffic }
 
 const max_wait_in_line = 30s
@@ -23,14 +24,12 @@ pub fn add_routes(edit router: http.Router<()>) {
   router.with(options, group => group.write("POST /commands", forward))
 }
 
-type Op = read | write
-
 // The rest of a command is the device's business.
 data Command is Json { op: Op }
 
-fn forward(_: Anyone<NoLimit>, _command: Command, body: http.Body) -> Response {
+fn forward(_: Anyone<NoLimit>, parsed: Command, body: http.Body) -> Response {
   claim send_in_turn.calls.size == 1
-  claim before send_in_turn(command) { command == body.bytes }
+  claim before send_in_turn(op, command) { op == parsed.op and command == body.bytes }
   claim succeeds == send_in_turn returned :response(_)
   claim if succeeds {
     last send_in_turn returned :response(answer)
@@ -38,10 +37,10 @@ fn forward(_: Anyone<NoLimit>, _command: Command, body: http.Body) -> Response {
       and result.bytes() == answer.body
   }
 
-  device.reply(send_in_turn(body.bytes))
+  device.reply(send_in_turn(parsed.op, body.bytes))
 }
 
-fn send_in_turn(command: [u8]) -> web.SendResult {
+fn send_in_turn(op: Op, command: [u8]) -> web.SendResult {
   claim Device.send.calls.size <= 1 and Traffic.arrive.calls.size <= 1
   claim before Device.send(_, sent) {
     sent == command and traffic.Place.wait_for_turn returned true
@@ -75,18 +74,20 @@ fn send_in_turn(command: [u8]) -> web.SendResult {
   // Its latency is offered once, before it makes room. Otherwise a cut that was waiting for it
   // could land first, and its slowness would count in the next window.
   claim Traffic.record.calls.size <= 1 and (fails or Traffic.record called)
-  claim before Traffic.record(_, _) { Device.send returned _ and Traffic.leave never called }
+  claim before Traffic.record(_, _, _) { Device.send returned _ and Traffic.leave never called }
 
   place = Traffic.arrive()
   if not place.wait_for_turn(max_wait_in_line) { fail error.new(503, code: "queue_timed_out") }
 
   // The device goes on with a command whose client has left, so the command keeps its place.
   tasks.uncanceled(max_time_at_device, () => {
+    Traffic.count_sent()
+
     // Time in line is left out. A cut lengthens the line, and would then call for another.
     started = Clock.monotonic()
     result = settings.Given<Device>.get().send(command)
     latency = Clock.monotonic() - started
-    Traffic.record(latency.micros(), succeeded: result is :response(answer) and answer.ok())
+    Traffic.record(op, latency.micros(), succeeded: result is :response(answer) and answer.ok())
     result
   })
 }

@@ -17,6 +17,7 @@ import ./device { Device }
 import ./gate { Gate }
 import ./history
 import ./state { database }
+import ./sweeper
 import ./sweeps
 import ./traffic { LiveTraffic, Traffic }
 import ./tuner
@@ -27,12 +28,17 @@ claim never uses Device.send except [commands.send_in_turn]
 claim never uses Http.send except [Device.send]
 claim never uses Traffic.leave except [commands.send_in_turn]
 claim never uses Traffic.record except [commands.send_in_turn]
+claim never uses Traffic.count_sent except [commands.send_in_turn]
 
-// Only the tuner takes samples or moves the depth.
+// Only the tuner takes samples or moves the depth, apart from a sweep's own moves.
 claim never uses Traffic.collect except [tuner.tune]
 claim never uses Traffic.end_window except [tuner.tune]
 claim never uses Traffic.configure except [tuner.tune]
 claim never uses Traffic.settle except [tuner.tune]
+claim never uses Traffic.begin_sweep except [sweeper.measure]
+claim never uses Traffic.start_step except [sweeper.measure]
+claim never uses Traffic.finish_step except [sweeper.measure]
+claim never uses Traffic.end_sweep except [sweeper.measure]
 
 fn add_routes(edit router: http.Router<()>) {
   commands.add_routes(edit router)
@@ -41,6 +47,7 @@ fn add_routes(edit router: http.Router<()>) {
   history.add_routes(edit router)
   sweeps.add_routes(edit router)
   router.background(tuner.run)
+  router.background(sweeper.run)
   router.health("/healthz", () => true)
 }
 

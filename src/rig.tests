@@ -9,6 +9,7 @@ pub shared type FakeDevice {
   pub received: List<Text> = [],
   pub most_at_once: Int = 0,
   pub busy_until: List<MonotonicTime> = [],
+  pub channels: Int? = none,  // With these, it serves that many at once, in order.
 }
 
 pub FakeDevice is Peers {
@@ -16,9 +17,15 @@ pub FakeDevice is Peers {
     expect request.route == ["POST", "nvme0"]
     @received.push(request.body)
 
-    delay_ms = request.int_at("delay_ms")
     now = Clock.monotonic()  // A simulation skews the date, so `request.at` can't time a delay.
     @busy_until.retain(end => end > now)
+    free_at = if @channels is some(channels) {
+      @busy_until.sorted().reversed().get(channels - 1)
+    } else {
+      none
+    }
+
+    delay_ms = ((free_at else now) - now).ms() + request.int_at("delay_ms")
     @busy_until.push(now + delay_ms * 1ms)
     @most_at_once = max(@most_at_once, @busy_until.size)
     FakeResponse { status: request.int_at("status"), body: request.body, delay_ms }
@@ -49,6 +56,15 @@ pub fn send(body: Str) -> Reply { anonymous().post("/commands", body) }
 // Sends that many commands at once, and returns their replies.
 pub fn burst(commands: Size, delay: Duration) -> List<Reply> {
   tasks.map_index(commands, lba => send(command(delay, lba: lba)))
+}
+
+// Has each client keep one read outstanding for a time.
+pub fn keep_busy(clients: Size, delay: Duration, time: Duration) {
+  started = Clock.monotonic()
+  _ = tasks.map_index(
+    clients,
+    _ => while Clock.monotonic() - started < time { expect send(command(delay)).status() == 200 },
+  )
 }
 
 pub fn patch_settings(body: Str) -> Reply { anonymous().patch("/settings", body) }

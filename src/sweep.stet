@@ -72,3 +72,11 @@ pub fn Sweep.recommended(self) -> Depth? {
 }
 
 pub fn Sweep.needs_more_load(self) -> Bool { @steps.any(step => not step.reached_depth()) }
+
+// Brings the record up to date with the steps that have finished. One that was canceled while some
+// waited to be saved still gets them.
+pub fn Sweep.catch_up(edit self, finished: [Step], is_over: Bool) {
+  if finished.size > @steps.size { @steps.extend(finished[@steps.size..]) }
+  if @state != :running { return }
+  if @steps.size == @depths.size { @state = :done } else if is_over { @state = :interrupted }
+}

@@ -7,9 +7,11 @@ import server/rules
 import server/verbs { Verbs }
 import ./state { database, State }
 import ./sweep { Depths, Label, Progress, Step, StepMillis, Sweep, default_depths }
+import ./traffic { Traffic }
 import ./tuning { Depth }
 
 const max_sweeps = 100
+const max_wait_for_cancel = 5s
 
 pub fn add_routes(edit router: http.Router<()>) {
   router.write("POST /sweeps", start)
@@ -87,10 +89,13 @@ fn report(state: State, id: Int) -> Report {
 }
 
 fn start(_: Anyone<NoLimit>, request: Request, new: NewSweep) -> Response {
-  database.write(request, rules.no_caller(), (state, tx) => {
+  response = database.write(request, rules.no_caller(), (state, tx) => {
     id = add(edit state, new, tx.now)
     http.json_of(201, report(state, id))
   })
+
+  traffic.work_added.wake_all()
+  response
 }
 
 data Reports is Json { sweeps: List<Report> }
@@ -103,16 +108,38 @@ fn list(_: Anyone, request: Request) -> Reports {
 
 fn show(_: Anyone, id: Int) -> Report { report(database.state(), id) }
 
-fn cancel(_: Anyone<NoLimit>, request: Request, id: Int) -> Response {
-  database.write(request, rules.no_caller(), (state, tx) => {
+// Responds once the depth is back, or is only waiting for commands to finish.
+fn cancel(_: Anyone<NoLimit>, request: Request, id: Int) -> Report {
+  _ = database.write(request, rules.no_caller(), (state, tx) => {
     if report(state, id).state != :running {
       fail error.conflict("the sweep has already ended", code: "sweep_ended")
     }
 
     tx.allow_when_full()
     end_running(edit state, :canceled)
-    http.json_of(200, report(state, id))
+    http.empty(204)
   })
+
+  traffic.work_added.wake_all()
+  _ = traffic.settled.wait_until(max_wait_for_cancel, () => {
+    not Traffic.is_paused_for(id) and not Traffic.has_work(database.state().settings)
+  })
+
+  report(database.state(), id)
+}
+
+// `steps` are all that have finished, so a later save makes up for one that failed. Returns false
+// if it fails. A shutdown gives it 5 s.
+pub fn save_steps(id: Int, steps: [Step], is_over: Bool) -> Bool {
+  as_cleanup(() => database.change(rules.no_caller(), (state, tx) => {
+    tx.allow_when_full()
+    _ = state.sweeps.update(id, sweep => sweep.catch_up(steps, is_over))
+  })) catch e {
+    logging.warn("couldn't save a sweep", [("sweep", "{id}"), ("error", "{e}")])
+    return false
+  }
+
+  true
 }
 
 // Call this before serving, for a sweep that the last run left unfinished. A failure is only

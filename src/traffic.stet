@@ -6,11 +6,14 @@ import json { Json }
 import tasks
 import ./gate { Gate, Plan, Ticket }
 import ./latencies { Sample, Summary }
+import ./sweep { StepMillis }
+import ./tally { Op, Tally }
 import ./tuning { Depth, Settings }
 
 pub locked port Traffic = LiveTraffic {
   arrive,
   is_in_flight,
+  count_sent,
   record,
   leave,
   collect,
@@ -22,6 +25,14 @@ pub locked port Traffic = LiveTraffic {
   has_settled_on,
   status,
   show_recent,
+  begin_sweep,
+  can_start_step,
+  start_step,
+  step_left,
+  can_finish_step,
+  finish_step,
+  end_sweep,
+  is_paused_for,
 }
 
 pub type LiveTraffic {
@@ -29,6 +40,8 @@ pub type LiveTraffic {
   last_ticket: Ticket = 0,
   uncollected: List<Sample> = [],
   recent: Summary = Summary {},
+  last_sweep: Int = 0,   // The id of the newest one that has begun.
+  tally: Tally? = none,  // It's set from the start of a sweep's step to its finish.
 }
   // With the claim on `arrive`, no two commands share a ticket.
   claim every method except [arrive] { @last_ticket == old @last_ticket }
@@ -37,11 +50,14 @@ pub type LiveTraffic {
   }
   // No method can get around the gate's own claims by replacing it.
   claim every method except [settle] {
-    @gate.depth == old @gate.depth
+    @gate.tuned_depth == old @gate.tuned_depth
       and @gate.settings == old @gate.settings
       and @gate.window_start == old @gate.window_start
   }
-  claim every method except [end_window, configure, settle] { @gate.plan == old @gate.plan }
+  claim every method except [settle, start_step] { @gate.depth == old @gate.depth }
+  claim every method except [end_window, configure, settle, end_sweep] {
+    @gate.plan == old @gate.plan
+  }
   // Each command that's let in from the line is passed to `wake`.
   claim every method except [arrive] {
     every ticket in @gate.in_flight {
@@ -58,8 +74,8 @@ pub data Batch {
   window: Duration,
 }
 
-// A plan that has been carried out.
-pub data Move { depth_before: Depth, plan: Plan }
+// A plan that has been carried out. The two depths differ only if a sweep had moved the first.
+pub data Move { depth_before: Depth, tuned_before: Depth, plan: Plan }
 
 pub data Status {
   depth: Depth,
@@ -79,10 +95,10 @@ pub unique type Place { pub readonly ticket: Ticket } cleanup Traffic.leave(tick
 
 const admitted = tasks.Notify.new()
 
-// It's woken each time that a plan is carried out.
+// It's woken each time that a plan is carried out, or a sweep ends.
 pub const settled = tasks.Notify.new()
 
-// Wake this when `has_work` may have become true.
+// Wake this when `has_work` may have become true, or a sweep may be able to go on or have ended.
 pub const work_added = tasks.Notify.new()
 
 pub fn LiveTraffic.new(take gate: Gate) -> LiveTraffic { LiveTraffic { gate } }
@@ -91,7 +107,9 @@ fn LiveTraffic.arrive(edit self) -> Place {
   claim result.ticket == @last_ticket and @last_ticket > old @last_ticket
 
   @last_ticket += 1
+  hold_if_due(edit @gate, @tally)
   @gate.arrive(@last_ticket)
+  if edit @tally is some(tally) { tally.note_in_flight(@gate.in_flight.size) }
   Place { ticket: @last_ticket }
 }
 
@@ -101,8 +119,12 @@ fn LiveTraffic.is_in_flight(self, ticket: Ticket) -> Bool {
   @gate.in_flight.has(ticket)
 }
 
+fn LiveTraffic.count_sent(edit self) {
+  if edit @tally is some(tally) { tally.count_sent() }
+}
+
 // The clock is read under the lock, so the samples are in order.
-fn LiveTraffic.record(edit self, latency_us: Int, succeeded: Bool) {
+fn LiveTraffic.record(edit self, op: Op, latency_us: Int, succeeded: Bool) {
   claim if succeeded or latency_us > @gate.settings.target_us {
     any Clock.monotonic() returned finished {
       @uncollected == old @uncollected + [Sample { finished, latency_us }]
@@ -111,16 +133,24 @@ fn LiveTraffic.record(edit self, latency_us: Int, succeeded: Bool) {
     @uncollected == old @uncollected
   }
 
-  if @gate.settings.is_sample(latency_us, succeeded) {
-    @uncollected.push(Sample { finished: Clock.monotonic(), latency_us })
-  }
+  if succeeded and edit @tally is some(tally) { tally.count_completed() }
+  if not @gate.settings.is_sample(latency_us, succeeded) { return }
+  if edit @tally is some(tally) { tally.add_sample(op, latency_us) }
+  @uncollected.push(Sample { finished: Clock.monotonic(), latency_us })
 }
 
 fn LiveTraffic.leave(edit self, ticket: Ticket) {
   claim every other in old @gate.in_flight { other == ticket or @gate.in_flight.has(other) }
 
+  hold_if_due(edit @gate, @tally)
+  if edit @tally is some(tally) and @gate.in_flight.has(ticket) {
+    tally.note_ended(Clock.monotonic())
+  }
+
   wake(@gate.leave(ticket))
-  if @gate.plan is not none and @gate.can_settle(Clock.monotonic()) { work_added.wake_all() }
+  if @gate.is_drained() or (@gate.plan is not none and @gate.can_settle(Clock.monotonic())) {
+    work_added.wake_all()
+  }
 }
 
 fn LiveTraffic.collect(edit self) -> Batch {
@@ -151,6 +181,7 @@ fn LiveTraffic.settle(edit self) -> Move? {
   claim if result is some(move) {
     move.plan == old @gate.plan
       and move.depth_before == old @gate.depth
+      and move.tuned_before == old @gate.tuned_depth
       and move.plan.depth == @gate.depth
       and move.plan.settings == @gate.settings
       and @gate.window_start >= old @gate.window_start
@@ -159,7 +190,7 @@ fn LiveTraffic.settle(edit self) -> Move? {
   }
 
   // A cut takes a whole window by the real clock, and starts a new one.
-  claim if @gate.depth < old @gate.depth and @gate.settings == old @gate.settings {
+  claim if @gate.tuned_depth < old @gate.tuned_depth and @gate.settings == old @gate.settings {
     last Clock.monotonic returned now
       and now - old @gate.window_start >= @gate.settings.window()
       and @gate.window_start == now
@@ -167,9 +198,10 @@ fn LiveTraffic.settle(edit self) -> Move? {
 
   now = Clock.monotonic()
   if not @gate.can_settle(now) { return none }
-  move = Move { depth_before: @gate.depth, plan: try @gate.plan }
+  move = Move { depth_before: @gate.depth, tuned_before: @gate.tuned_depth, plan: try @gate.plan }
   wake(@gate.settle(now))
   settled.wake_all()
+  if @gate.is_drained() { work_added.wake_all() }
   move
 }
 
@@ -202,6 +234,58 @@ fn LiveTraffic.status(self, sweep: Int?) -> Status {
 }
 
 fn LiveTraffic.show_recent(edit self, recent: Summary) { @recent = recent }
+
+fn LiveTraffic.begin_sweep(edit self, id: Int) {
+  @last_sweep = id
+  @gate.hold()
+}
+
+// A step waits for the saved settings, which may have been waiting when its sweep began.
+fn LiveTraffic.can_start_step(self, depth: Depth, saved: Settings) -> Bool {
+  @tally is none and @gate.can_start_step(depth) and @gate.settings == saved
+}
+
+// Returns the depth that it moved from, or none if the step can't start.
+fn LiveTraffic.start_step(edit self, depth: Depth, step_ms: StepMillis, saved: Settings) -> Depth? {
+  if not @can_start_step(depth, saved) { return none }
+  depth_before = @gate.depth
+  var tally = Tally(depth, step_ms, Clock.monotonic())
+  wake(@gate.start_step(depth))
+  tally.note_in_flight(@gate.in_flight.size)
+  @tally = tally
+  depth_before
+}
+
+// Returns none unless a step is sending commands.
+fn LiveTraffic.step_left(self) -> Duration? { @tally?.time_left(Clock.monotonic()) }
+
+fn LiveTraffic.can_finish_step(self) -> Bool {
+  @tally is not none and @step_left() is none and @gate.in_flight.is_empty()
+}
+
+// Returns none unless the step's time is up, and its commands have all ended.
+fn LiveTraffic.finish_step(edit self) -> Tally? {
+  if not @can_finish_step() { return none }
+  @gate.hold()
+  @tally.take()
+}
+
+// Drops any unfinished step. If new settings ended the sweep, no command goes under the old ones.
+fn LiveTraffic.end_sweep(edit self, saved: Settings) {
+  @tally = none
+  @gate.hold()
+  wake(@gate.configure(saved))
+  wake(@gate.resume())
+  work_added.wake_all()
+  settled.wake_all()
+}
+
+fn LiveTraffic.is_paused_for(self, id: Int) -> Bool { @gate.mode != :tuning and @last_sweep == id }
+
+// Commands check a step's time themselves, so that none goes late because a timer was.
+fn hold_if_due(edit gate: Gate, tally: Tally?) {
+  if tally is some(step) and step.time_left(Clock.monotonic()) is none { gate.hold() }
+}
 
 fn wake(tickets: [Ticket]) {
   for ticket in tickets { admitted.derive(ticket).wake_all() }

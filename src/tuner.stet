@@ -1,4 +1,5 @@
-// The one task that changes the depth. It ends each window, and brings saved settings into force.
+// The task that tunes the depth. It ends each window, brings saved settings into force, and brings
+// the depth back after a sweep.
 import cores
 import logging
 import queue
@@ -83,7 +84,7 @@ fn tune(edit latencies: Latencies, record: fn(Entry)) {
   if Traffic.settle() is some(move) {
     log(move)
     is_idle = move.plan.window()?.samples == 0
-    if not is_idle { record(entry_for(move)) }
+    if not is_idle and move.plan.reason != :end_of_sweep { record(entry_for(move)) }
   }
 
   if summarize(latencies, sliding_start, batch.now) is some(recent) { Traffic.show_recent(recent) }
@@ -102,7 +103,7 @@ fn summarize(latencies: Latencies, start: MonotonicTime, end: MonotonicTime) -> 
 fn entry_for(move: Move) -> Entry {
   Entry {
     at: Clock.now(),
-    depth_before: move.depth_before,
+    depth_before: move.tuned_before,
     depth: move.plan.depth,
     target_us: move.plan.settings.target_us,
     window: move.plan.window(),
@@ -120,6 +121,8 @@ fn log(move: Move) {
       ("samples", samples),
     ]
     logging.log(:info, "depth changed", numbers: depths + reasons)
+  } else if move.depth_before != move.tuned_before {
+    logging.log(:info, "depth returned after a sweep", numbers: depths)
   } else {
     logging.log(:info, "depth moved inside new bounds", numbers: depths)
   }
