@@ -74,7 +74,7 @@ fn send_in_turn(op: Op, command: [u8]) -> web.SendResult {
   // Its latency is offered once, before it makes room. Otherwise a cut that was waiting for it
   // could land first, and its slowness would count in the next window.
   claim Traffic.record.calls.size <= 1 and (fails or Traffic.record called)
-  claim before Traffic.record(_, _, _) { Device.send returned _ and Traffic.leave never called }
+  claim before Traffic.record(_, _, _, _) { Device.send returned _ and Traffic.leave never called }
 
   place = Traffic.arrive()
   if not place.wait_for_turn(max_wait_in_line) { fail error.new(503, code: "queue_timed_out") }
@@ -87,7 +87,8 @@ fn send_in_turn(op: Op, command: [u8]) -> web.SendResult {
     started = Clock.monotonic()
     result = settings.Given<Device>.get().send(command)
     latency = Clock.monotonic() - started
-    Traffic.record(op, latency.micros(), succeeded: result is :response(answer) and answer.ok())
+    succeeded = result is :response(answer) and answer.ok()
+    Traffic.record(place.ticket, op, latency.micros(), succeeded)
     result
   })
 }

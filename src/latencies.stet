@@ -61,9 +61,27 @@ pub fn Latencies.summary(self, start: MonotonicTime, end: MonotonicTime) -> Summ
     (result.p99_us is some(p99) and p99 > target) == not percentile.covers(window, target)
   }
 
-  inside = @samples.filter_map(sample => {
+  summary_of(@between(start, end))
+}
+
+// The same, with another's samples counted too.
+pub fn Latencies.summary_with(
+  self,
+  other: Latencies,
+  start: MonotonicTime,
+  end: MonotonicTime,
+) -> Summary {
+  var inside = @between(start, end)
+  inside.append(other.between(start, end))
+  summary_of(inside)
+}
+
+fn Latencies.between(self, start: MonotonicTime, end: MonotonicTime) -> List<Int> {
+  @samples.filter_map(sample => {
     if start <= sample.finished < end { sample.latency_us } else { none }
   })
+}
 
-  Summary { samples: inside.size, p99_us: percentile.p99(inside) }
+fn summary_of(latencies: [Int]) -> Summary {
+  Summary { samples: latencies.size, p99_us: percentile.p99(latencies) }
 }

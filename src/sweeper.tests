@@ -1,8 +1,8 @@
 import json
-import server/scenarios { Peers, anonymous, checkpoint, wait }
+import server/scenarios { Peers, anonymous, becomes_true, checkpoint, set_peer, wait }
 import ./rig {
-  FakeDevice, command, depth, get_sweep, keep_busy, patch_settings, send, start_sweep, status,
-  with_server,
+  FakeDevice, burst, cancel_sweep, start_at_depth, command, depth, get_sweep, keep_busy,
+  patch_settings, send, start_sweep, status, with_server,
 }
 
 with scenarios, Peers = FakeDevice {}
@@ -78,5 +78,129 @@ test "a step holds new commands back until its own have ended" {
     expect history() == `{"entries":[],"next":null}` and depth() == 1
     expect since.was_logged("depth moved for a sweep from=1 to=2 sweep=1")
     expect since.was_logged("depth returned after a sweep from=2 to=1")
+  })
+}
+
+test "a sweep that's ended in a deep step sends no more until the tuned depth has room" {
+  (is_by_settings, expected) = each((false, 20), (true, 8))
+  with_server(() => {
+    start_at_depth(20)
+    expect patch_settings(`{"window_ms":60000}`).status() == 200
+    expect start_sweep(`{"depths":[4,32]}`).status() == 201
+    _ = tasks.all(
+      () => keep_busy(64, 700ms, 5s),
+      () => {
+        wait(3s)
+        expect depth() == 32 and status().int_at("in_flight") == 32
+        sent = Peers.received.size
+        ended = if is_by_settings { patch_settings(`{"ceiling":8}`) } else { cancel_sweep(1) }
+        expect ended.status() == 200 and status().json_at("sweep") == "null"
+        if not is_by_settings { expect status().int_at("next_depth") == 20 }
+        expect becomes_true(1s, () => depth() == expected)
+        expect Peers.received.size <= sent + expected and status().int_at("in_flight") == expected
+      },
+    )
+
+    expect get_sweep(1).text_at("state") == "canceled" and steps().size == 1
+    expect get_sweep(1).json_at("recommended") == "null" and cancel_sweep(1).status() == 409
+
+    // History knows of the tuned depth and the settings, and nothing of the step's depth.
+    newest = anonymous().get("/history")
+    expect newest.int_at("entries.size") == if is_by_settings { 4 } else { 3 }
+    expect newest.int_at("entries.0.depth_before") == 20
+    expect newest.int_at("entries.0.depth") == expected
+  })
+}
+
+test "a command that outlasts its sweep is in the sliding p99, and in no window" {
+  with_server(() => {
+    start_at_depth(8)
+    before = history()
+    expect start_sweep(`{"depths":[4]}`).status() == 201
+    _ = tasks.all(
+      () => burst(4, 700ms),
+      () => {
+        wait(100ms)
+        expect cancel_sweep(1).status() == 200 and depth() == 8
+      },
+    )
+
+    wait(500ms)
+    expect status().int_at("recent.samples") == 4
+    wait(3s)
+    expect depth() == 8 and history() == before
+  })
+}
+
+test "a sweep drops the running window, the sliding p99 goes on, and then tuning does" {
+  with_server(() => {
+    start_at_depth(8)
+    before = history()
+    _ = send(command(200ms))
+    expect start_sweep(`{"depths":[2],"step_ms":3000}`).status() == 201
+    keep_busy(2, 300ms, 2500ms)
+    expect is_near(status().int_at("recent.p99_us"), 300_000) and depth() == 2
+
+    wait(400ms)
+    expect get_sweep(1).text_at("state") == "done" and depth() == 8 and history() == before
+    _ = send(command(10ms))
+    wait(500ms)
+    expect depth() == 8
+    wait(500ms)
+    expect depth() == 9 and anonymous().get("/history").int_at("entries.0.window.samples") == 1
+  })
+}
+
+test "a waiting cut and waiting settings land before a sweep's first step" {
+  with_server(() => {
+    start_at_depth(8)
+    _ = send(command(200ms))
+    _ = tasks.all(
+      () => burst(8, 8s),
+      () => {
+        wait(1s)
+        expect patch_settings(`{"ceiling":6}`).status() == 202
+        expect start_sweep(`{"depths":[7]}`).status() == 400
+        expect start_sweep(`{"depths":[6]}`).status() == 201
+        expect depth() == 8 and status().int_at("next_depth") == 4
+      },
+    )
+
+    wait(1s)
+    expect depth() == 6 and status().int_at("settings.ceiling") == 6
+    wait(2s)
+    expect depth() == 4 and steps().map(step => step.completed) == [0]
+    expect anonymous().get("/history").int_at("entries.1.depth_before") == 8
+  })
+}
+
+test "a failure counts in its step, and is a sample only if it's slow" {
+  with_server(() => {
+    start_at_depth(1)
+    expect start_sweep(`{"depths":[1]}`).status() == 201
+    _ = send(command(10ms))
+    _ = send(command(50ms, status: 503))
+    _ = send(command(200ms, status: 416, lba: 1))
+    set_peer("device", :down)
+    _ = send(command(1ms))
+    expect send(`{"op":"format"}`).status() == 400
+
+    wait(2s)
+    step = steps()[0]
+    expect step.completed == 1
+      and step.failed == 3
+      and get_sweep(1).json_at("recommended") == "null"
+    expect step.read_p99_us is some(p99_us) and p99_us < 20_000
+    expect is_near(step.write_p99_us, 200_000)
+  })
+}
+
+test "a command that's held back keeps its time limit, and isn't counted if it's never sent" {
+  with_server(() => {
+    expect start_sweep(`{"depths":[1,2],"step_ms":25000}`).status() == 201
+    statuses = burst(3, 20s).map(reply => reply.status())
+    wait(26s)
+    expect statuses.sorted() == [200, 200, 503]
+    expect steps().map(step => (step.completed, step.failed)) == [(2, 0), (0, 0)]
   })
 }

@@ -39,9 +39,12 @@ pub type LiveTraffic {
   gate: Gate,
   last_ticket: Ticket = 0,
   uncollected: List<Sample> = [],
+  uncollected_swept: List<Sample> = [],
   recent: Summary = Summary {},
   last_sweep: Int = 0,   // The id of the newest one that has begun.
   tally: Tally? = none,  // It's set from the start of a sweep's step to its finish.
+  // The commands of a step that were in flight when it was dropped.
+  stragglers: Set<Ticket> = Set(),
 }
   // With the claim on `arrive`, no two commands share a ticket.
   claim every method except [arrive] { @last_ticket == old @last_ticket }
@@ -69,6 +72,7 @@ pub type LiveTraffic {
 // The samples that came since the last batch. Any later sample finishes at `now` or after it.
 pub data Batch {
   samples: List<Sample>,
+  swept: List<Sample>,  // A sweep's samples, which no window may count.
   now: MonotonicTime,
   window_start: MonotonicTime,
   window: Duration,
@@ -124,8 +128,10 @@ fn LiveTraffic.count_sent(edit self) {
 }
 
 // The clock is read under the lock, so the samples are in order.
-fn LiveTraffic.record(edit self, op: Op, latency_us: Int, succeeded: Bool) {
-  claim if succeeded or latency_us > @gate.settings.target_us {
+fn LiveTraffic.record(edit self, ticket: Ticket, op: Op, latency_us: Int, succeeded: Bool) {
+  claim if (succeeded or latency_us > @gate.settings.target_us)
+      and @tally is none
+      and not @stragglers.has(ticket) {
     any Clock.monotonic() returned finished {
       @uncollected == old @uncollected + [Sample { finished, latency_us }]
     }
@@ -136,7 +142,10 @@ fn LiveTraffic.record(edit self, op: Op, latency_us: Int, succeeded: Bool) {
   if succeeded and edit @tally is some(tally) { tally.count_completed() }
   if not @gate.settings.is_sample(latency_us, succeeded) { return }
   if edit @tally is some(tally) { tally.add_sample(op, latency_us) }
-  @uncollected.push(Sample { finished: Clock.monotonic(), latency_us })
+
+  sample = Sample { finished: Clock.monotonic(), latency_us }
+  is_swept = @tally is not none or @stragglers.has(ticket)
+  if is_swept { @uncollected_swept.push(sample) } else { @uncollected.push(sample) }
 }
 
 fn LiveTraffic.leave(edit self, ticket: Ticket) {
@@ -160,6 +169,7 @@ fn LiveTraffic.collect(edit self) -> Batch {
 
   Batch {
     samples: replace(edit @uncollected, []),
+    swept: replace(edit @uncollected_swept, []),
     now: Clock.monotonic(),
     window_start: @gate.window_start,
     window: @gate.settings.window(),
@@ -272,7 +282,7 @@ fn LiveTraffic.finish_step(edit self) -> Tally? {
 
 // Drops any unfinished step. If new settings ended the sweep, no command goes under the old ones.
 fn LiveTraffic.end_sweep(edit self, saved: Settings) {
-  @tally = none
+  if @tally.take() is not none { @stragglers = @gate.in_flight }
   @gate.hold()
   wake(@gate.configure(saved))
   wake(@gate.resume())

@@ -35,19 +35,20 @@ pub fn run() {
 
 fn keep_tuning(record: fn(Entry)) {
   // Each call starts with the samples that the one before it kept.
-  claim before tune(latencies, _) {
-    tune never called or (last tune(kept, _) returned _ and identical(kept, latencies))
+  claim before tune(latencies, _, _) {
+    tune never called or (last tune(kept, _, _) returned _ and identical(kept, latencies))
   } except [record]
 
-  var latencies = Latencies()
+  var latencies = Latencies(), swept = Latencies()
   while not tasks.is_canceled() {
-    tune(edit latencies, record)
+    tune(edit latencies, edit swept, record)
     pause = min(Traffic.window_left(Clock.monotonic()) else refresh_interval, refresh_interval)
     _ = traffic.work_added.wait_until(pause, () => Traffic.has_work(database.state().settings))
   }
 }
 
-fn tune(edit latencies: Latencies, record: fn(Entry)) {
+// `swept` has a sweep's samples, which are only for the sliding p99.
+fn tune(edit latencies: Latencies, edit swept: Latencies, record: fn(Entry)) {
   spec kept = old latencies.samples.items()
 
   // A window is judged by all that finished in it, whether that was collected now or earlier.
@@ -75,6 +76,8 @@ fn tune(edit latencies: Latencies, record: fn(Entry)) {
   sliding_start = batch.now - batch.window
   latencies.add(batch.samples)
   latencies.forget_before(min(batch.window_start, sliding_start))
+  swept.add(batch.swept)
+  swept.forget_before(sliding_start)
 
   if Traffic.window_left(batch.now) == 0s {
     window = summarize(latencies, batch.window_start, batch.now) else return
@@ -87,7 +90,8 @@ fn tune(edit latencies: Latencies, record: fn(Entry)) {
     if not is_idle and move.plan.reason != :end_of_sweep { record(entry_for(move)) }
   }
 
-  if summarize(latencies, sliding_start, batch.now) is some(recent) { Traffic.show_recent(recent) }
+  recent = cores.compute(() => latencies.summary_with(swept, sliding_start, batch.now)) else return
+  Traffic.show_recent(recent)
 }
 
 // Sorting on this core would add to the latency of the commands that it serves. Returns none at
