@@ -65,7 +65,8 @@ fn main() {
   with saved_state.Store = database.open() {
     sweeps.mark_interrupted()
     gate = Gate(database.state().settings, history.last_depth(database.state()), Clock.monotonic())
-    with Traffic = LiveTraffic(gate), settings.Given = settings.give(device) {
+    last_sweep = sweeps.newest_id(database.state())
+    with Traffic = LiveTraffic(gate, last_sweep), settings.Given = settings.give(device) {
       cores.each(config.core_count(port), _ => serve(host, port, http_config))
     }
   }

@@ -3,6 +3,7 @@ import cores
 import logging
 import queue
 import tasks
+import server/http
 import ./state { database }
 import ./sweep { Step, StepMillis, Sweep }
 import ./sweeps
@@ -11,6 +12,8 @@ import ./tuning { Depth, Settings }
 
 // A request can be stopped after it has saved a change, and before it has woken this task.
 const poll_interval = 500ms
+
+const retry_interval = 1s
 
 pub fn run() {
   while not tasks.is_canceled() {
@@ -40,7 +43,10 @@ fn carry_out(id: Int, sweep: Sweep, settings: Settings) {
     )
   })
 
-  _ = sweeps.save_steps(id, steps, is_over: true)
+  // No other sweep can start until this one's end is saved.
+  while not sweeps.save_steps(id, steps, is_over: true) {
+    if tasks.sleep(retry_interval) is not :woke { return }
+  }
 }
 
 // Tuning is paused for as long as this lives, and goes on even if the task is stopped.
@@ -50,7 +56,7 @@ fn resume_tuning() { Traffic.end_sweep(database.state().settings) }
 
 // Returns the steps that finished, and passes them to `report` each time that there's one more.
 fn measure(id: Int, sweep: Sweep, settings: Settings, report: fn([Step])) -> List<Step> {
-  Traffic.begin_sweep(id)
+  if not Traffic.begin_sweep(id) { return [] }
   _pause = Pause {}
   var steps = List<Step>()
   for depth in sweep.depths {
@@ -77,7 +83,7 @@ fn measure_step(id: Int, depth: Depth, step_ms: StepMillis, settings: Settings) 
   tally = try Traffic.finish_step()
 
   // The sorting is done between steps, where it can't add to their latencies.
-  cores.compute(() => tally.to_step())
+  as_cleanup(() => cores.compute(() => tally.to_step()))
 }
 
 // Returns false if the sweep ends first.
@@ -91,6 +97,7 @@ fn wait_for(id: Int, is_ready: nonblocking fn() -> Bool) -> Bool {
   false
 }
 
+// A shutdown turns new commands away, so a step that ran on through it would measure too few.
 fn goes_on(id: Int) -> Bool {
-  sweeps.running_id(database.state()) == id and not tasks.is_canceled()
+  sweeps.running_id(database.state()) == id and not http.is_stopping() and not tasks.is_canceled()
 }

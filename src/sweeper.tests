@@ -1,5 +1,8 @@
 import json
-import server/scenarios { Peers, anonymous, becomes_true, checkpoint, set_peer, wait }
+import server/scenarios {
+  Peers, anonymous, becomes_true, checkpoint, kill, power_loss, send_sigterm, set_disk_fault, start,
+  set_peer, wait,
+}
 import ./rig {
   FakeDevice, burst, cancel_sweep, start_at_depth, command, depth, get_sweep, keep_busy,
   patch_settings, send, start_sweep, status, with_server,
@@ -202,5 +205,105 @@ test "a command that's held back keeps its time limit, and isn't counted if it's
     wait(26s)
     expect statuses.sorted() == [200, 200, 503]
     expect steps().map(step => (step.completed, step.failed)) == [(2, 0), (0, 0)]
+  })
+}
+
+test "a restart interrupts a sweep, and keeps its finished steps and the tuned depth" {
+  is_clean = each(true, false)
+  with_server(() => {
+    start_at_depth(20)
+    expect start_sweep(`{"depths":[2,4,8],"label":"fw 2.1"}`).status() == 201
+    wait(5s)
+    expect depth() == 8
+    if is_clean { send_sigterm() } else { power_loss() }
+    start([])
+    wait(10s)
+
+    expect get_sweep(1).text_at("state") == "interrupted" and steps().size == 2
+    expect get_sweep(1).text_at("label") == "fw 2.1"
+    expect steps().all(
+      step => step is Step {
+        completed: 0,
+        per_second: 0,
+        p99_us: none,
+        read_p99_us: none,
+        write_p99_us: none,
+        ..,
+      }
+    )
+    expect depth() == 20 and status().json_at("sweep") == "null"
+    expect start_sweep(`{}`).int_at("id") == 2
+  })
+}
+
+test "a step that a shutdown has cut off from its clients isn't kept" {
+  with_server(() => {
+    expect start_sweep(`{"depths":[1]}`).status() == 201
+    _ = tasks.all(
+      () => burst(4, 1500ms),
+      () => {
+        wait(500ms)
+        send_sigterm()
+      },
+    )
+
+    start([])
+    expect get_sweep(1).text_at("state") == "interrupted" and steps().is_empty()
+  })
+}
+
+test "an interrupted sweep doesn't run again, even if the disk is too full to say so" {
+  with_server(() => {
+    expect start_sweep(`{"depths":[8]}`).status() == 201
+    power_loss()
+    set_disk_fault(:full)
+    start([])
+    wait(1s)
+    expect depth() == 1
+    set_disk_fault(:ok)
+    expect becomes_true(2m, () => get_sweep(1).text_at("state") == "interrupted")
+    expect steps().is_empty()
+  })
+}
+
+test "a failing or slow disk doesn't hold up a sweep, whose steps are saved when it recovers" {
+  with_server(() => {
+    expect start_sweep(`{"depths":[2,4,8],"step_ms":1000}`).status() == 201
+    set_disk_fault(each(:full, :error, :slow(20s)))
+    wait(2500ms)
+    expect depth() == 8
+    wait(1s)
+    expect depth() == 1 and send(command(1ms)).status() == 200
+    set_disk_fault(:ok)
+    expect becomes_true(2m, () => get_sweep(1).text_at("state") == "done")
+    expect steps().map(step => step.depth) == [2, 4, 8]
+  })
+}
+
+test "a cancel or a shutdown keeps the steps that were waiting for a slow disk" {
+  is_canceled = each(true, false)
+  with_server(() => {
+    expect start_sweep(`{"depths":[1,2,3,4,5,6,7,8,9,10],"step_ms":500}`).status() == 201
+    set_disk_fault(:slow(1500ms))
+    wait(1200ms)
+    if is_canceled { expect cancel_sweep(1).status() == 200 }
+    send_sigterm()
+    set_disk_fault(:ok)
+    start([])
+    expect steps().size >= 2
+    expect get_sweep(1).text_at("state") == if is_canceled { "canceled" } else { "interrupted" }
+  })
+}
+
+test "whatever fails as a sweep runs, it ends, and tuning has its depth back" {
+  with_server(() => {
+    start_at_depth(5)
+    _ = simulate(() => {
+      _ = start_sweep(`{"depths":[2,8],"step_ms":100}`)
+      wait(300ms)
+    })
+
+    expect becomes_true(2m, () => status().json_at("sweep") == "null")
+    expect depth() == 5 and send(command(1ms)).status() == 200
   })
 }

@@ -21,7 +21,9 @@ pub fn add_routes(edit router: http.Router<()>) {
 }
 
 // Returns 0 if there are no sweeps.
-fn newest_id(state: State) -> Int { state.sweeps.all().reversed().limit(1).keys().first() else 0 }
+pub fn newest_id(state: State) -> Int {
+  state.sweeps.all().reversed().limit(1).keys().first() else 0
+}
 
 // Only the newest sweep can be running.
 pub fn running_id(state: State) -> Int? {
@@ -143,7 +145,7 @@ pub fn save_steps(id: Int, steps: [Step], is_over: Bool) -> Bool {
 }
 
 // Call this before serving, for a sweep that the last run left unfinished. A failure is only
-// logged, since the proxy can serve without a disk.
+// logged, since the proxy can serve without a disk, and the sweeper tries again.
 pub fn mark_interrupted() {
   if running_id(database.state()) is none { return }
   database.change(rules.no_caller(), (state, tx) => {

@@ -41,7 +41,7 @@ pub type LiveTraffic {
   uncollected: List<Sample> = [],
   uncollected_swept: List<Sample> = [],
   recent: Summary = Summary {},
-  last_sweep: Int = 0,   // The id of the newest one that has begun.
+  last_sweep: Int,       // The id of the newest one that has begun.
   tally: Tally? = none,  // It's set from the start of a sweep's step to its finish.
   // The commands of a step that were in flight when it was dropped.
   stragglers: Set<Ticket> = Set(),
@@ -105,7 +105,9 @@ pub const settled = tasks.Notify.new()
 // Wake this when `has_work` may have become true, or a sweep may be able to go on or have ended.
 pub const work_added = tasks.Notify.new()
 
-pub fn LiveTraffic.new(take gate: Gate) -> LiveTraffic { LiveTraffic { gate } }
+pub fn LiveTraffic.new(take gate: Gate, last_sweep: Int) -> LiveTraffic {
+  LiveTraffic { gate, last_sweep }
+}
 
 fn LiveTraffic.arrive(edit self) -> Place {
   claim result.ticket == @last_ticket and @last_ticket > old @last_ticket
@@ -245,9 +247,12 @@ fn LiveTraffic.status(self, sweep: Int?) -> Status {
 
 fn LiveTraffic.show_recent(edit self, recent: Summary) { @recent = recent }
 
-fn LiveTraffic.begin_sweep(edit self, id: Int) {
+// Returns false for a sweep that began before the server or its task was restarted.
+fn LiveTraffic.begin_sweep(edit self, id: Int) -> Bool {
+  if id <= @last_sweep { return false }
   @last_sweep = id
   @gate.hold()
+  true
 }
 
 // A step waits for the saved settings, which may have been waiting when its sweep began.
