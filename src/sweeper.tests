@@ -19,7 +19,7 @@ fn is_near(value: Int?, expected: Int) -> Bool {
   value is some(found) and (found - expected).abs() <= expected / 10
 }
 
-// Sweeps a device that serves 4 commands at once, for 50 ms each.
+// Sweeps a device that serves 4 commands at once, for 50 ms one.
 fn sweep_four_channels(clients: Size) {
   Peers.channels = 4
   expect patch_settings(`{"target_us":150000}`).status() == 200
@@ -305,5 +305,86 @@ test "whatever fails as a sweep runs, it ends, and tuning has its depth back" {
 
     expect becomes_true(2m, () => status().json_at("sweep") == "null")
     expect depth() == 5 and send(command(1ms)).status() == 200
+  })
+}
+
+type Millis = Int where 0 <= it <= 150
+data Scripted { comes_ms: Millis, takes_ms: Millis, is_write: Bool, is_refused: Bool }
+
+test "the steps count each command that they sent, and none from before or after" (
+  script: [Scripted; 6],
+) {
+  with_server(() => {
+    _ = tasks.all(
+      () => send(command(100ms)),
+      () => {
+        wait(20ms)
+        expect start_sweep(`{"depths":[1,2,3,4,5,6,7,8],"step_ms":100}`).status() == 201
+        tasks.map(script, one => {
+          wait(10ms + one.comes_ms * 1ms)
+          send(
+            command(
+              one.takes_ms * 1ms,
+              if one.is_refused { 503 } else { 200 },
+              if one.is_write { 1 } else { 0 },
+            )
+          )
+        })
+      },
+    )
+
+    wait(1s)
+    _ = send(command(1ms))
+    expect Peers.received.size == 8 and get_sweep(1).text_at("state") == "done"
+    expect steps().sum(step => step.completed) == script.count(one => not one.is_refused)
+    expect steps().sum(step => step.failed) == script.count(one => one.is_refused)
+    expect steps().all(step => step.most_in_flight <= step.depth)
+  })
+}
+
+test "after a cancel, the device gets nothing more until it has fewer than the tuned depth" {
+  with_server(() => {
+    Peers.channels = 1
+    start_at_depth(3)
+    expect start_sweep(`{"depths":[6]}`).status() == 201
+    _ = tasks.all(
+      () => burst(10, 200ms),
+      () => {
+        wait(100ms)
+        expect cancel_sweep(1).status() == 200
+        wait(600ms)
+        expect Peers.received.size == 6 and depth() == 3
+        wait(200ms)
+        expect Peers.received.size == 7
+      },
+    )
+  })
+}
+
+test "while clients and engineers act at once on a sweep, the commands in flight fit the depth" {
+  with_server(() => {
+    start_at_depth(2)
+    expect patch_settings(`{"window_ms":60000}`).status() == 200
+    _ = simulate(only: [], () => {
+      expect start_sweep(`{"depths":[1,4],"step_ms":100}`).status() == 201
+      tasks.all(
+        () => { expect burst(8, 60ms).all(reply => reply.status() == 200) },
+        () => {
+          wait(150ms)
+          _ = tasks.all(
+            () => { expect cancel_sweep(1).status() is 200 | 409 },
+            () => { expect patch_settings(`{"ceiling":3}`).status() == 200 },
+          )
+        },
+        () => for _ in 0..6 {
+          now = status()
+          expect now.int_at("in_flight") <= now.int_at("depth") <= now.int_at("settings.ceiling")
+          wait(40ms)
+        },
+      )
+    })
+
+    wait(1s)
+    expect depth() == 2 and Peers.most_at_once <= 4 and status().json_at("sweep") == "null"
   })
 }
