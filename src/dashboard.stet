@@ -6,6 +6,7 @@ import server/updates
 import server/verbs { Verbs }
 import ./history
 import ./state { database }
+import ./sweep_view
 import ./sweeps
 import ./traffic { Traffic }
 import ./view
@@ -23,14 +24,17 @@ pub fn add_routes(edit router: http.Router<()>) {
 fn panel() -> Html {
   state = database.state()
   newest = state.history.all().reversed().limit(charted_entries).values()
-  view.panel(Traffic.status(sweeps.running_id(state)), newest.reversed())
+  section = sweep_view.section(state.sweeps.all().reversed().to_list())
+  view.panel(Traffic.status(sweeps.running_id(state)), newest.reversed(), section)
 }
 
-// Sends `changed` as soon as a history entry is saved, and within a second of any other change. A
-// change that's undone between two checks still sends one, since it adds an entry or a command.
+// Sends `changed` as soon as a history entry or a sweep is saved, and within a second of any other
+// change. A change that's undone between two checks still sends one, since it adds an entry or a
+// command.
 fn watch(_: Anyone, edit out: http.Stream, request: Request) {
   updates.notify_on_change(request, "", edit out, () => {
     state = database.state()
-    (history.newest_number(state), Traffic.status(sweeps.running_id(state)))
+    newest_sweep = state.sweeps.all().reversed().limit(1).to_list()
+    (history.newest_number(state), newest_sweep, Traffic.status(sweeps.running_id(state)))
   })
 }

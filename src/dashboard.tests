@@ -1,5 +1,7 @@
 import server/scenarios { Peers, anonymous, wait }
-import ./rig { FakeDevice, burst, depth, patch_settings, start_at_depth, with_server }
+import ./rig {
+  FakeDevice, burst, cancel_sweep, start_sweep, depth, patch_settings, start_at_depth, with_server,
+}
 
 with scenarios, Peers = FakeDevice {}
 
@@ -50,5 +52,24 @@ test "the page shows the depth and the settings, and loads its script" {
     expect home.contains(`name="target_us" value="100000"`) and home.contains(`src="/live.js"`)
     expect anonymous().get("/panel").contains("<dt>Depth</dt><dd>7</dd>")
     expect anonymous().get("/live.js").contains("EventSource")
+  })
+}
+
+test "a watcher hears of each step of a sweep, and the page shows it" {
+  with_server(() => {
+    expect anonymous().get("/").contains("No sweep has been run yet.")
+    start_at_depth(1)
+    expect start_sweep(`{"label":"<b>old"}`).status() == 201 and cancel_sweep(1).status() == 200
+    expect start_sweep(`{"depths":[1],"step_ms":6000,"label":"fw 2.1"}`).status() == 201
+    _ = burst(12, 10ms)
+    watcher = anonymous().stream("/events")
+    _ = watcher.read_for(4s)
+    expect anonymous().get("/panel").contains("still running")
+    expect not watcher.read_for(2s).is_empty()
+
+    shown = anonymous().get("/panel").body
+    expect shown.contains("<h2>Sweep 2: fw 2.1</h2>") and shown.contains("Use depth 1,")
+    expect shown.contains("<tr><td>1</td><td>1</td><td>12</td><td>0</td><td>2</td>")
+    expect shown.contains("<li>Sweep 1: &lt;b&gt;old (canceled, no recommendation)</li>")
   })
 }

@@ -7,5 +7,13 @@
   input { display: block; width: 6rem; font: inherit; padding: 0.3rem; }
   input:read-only { opacity: 0.6; }
   button { font: inherit; padding: 0.3rem 1rem; }
+  table { width: 100%; border-collapse: collapse; font-size: 0.85rem; margin-bottom: 1rem; }
+  th, td { padding: 0.25rem 0.5rem; border-bottom: 1px solid #ddd; text-align: right; }
+  td { font-variant-numeric: tabular-nums; }
+  th:last-child, td:last-child { text-align: left; }
+  /* The earlier sweeps come with the panel, but their list may be long, so it goes below the forms. */
+  body { display: flex; flex-direction: column; }
+  #panel { display: contents; }
+  #earlier { order: 1; }
   #offline { color: #b91c1c; }
 </style>

@@ -40,7 +40,7 @@ fn field(label: Str, name: Str, value: Str) -> Html {
 }
 
 // The part of the page that's drawn again at each change. `entries` has the oldest first.
-pub fn panel(status: Status, entries: [Entry]) -> Html {
+pub fn panel(status: Status, entries: [Entry], sweeps: Html) -> Html {
   depth = if status.next_depth is some(next) { "{status.depth} → {next}" } else { "{status.depth}" }
   p99 = if status.recent.p99_us is some(p99_us) { "{p99_us.with_commas()} µs" } else { "–" }
   figures = [
@@ -54,16 +54,19 @@ pub fn panel(status: Status, entries: [Entry]) -> Html {
   depths = entries.map(entry => Int(entry.depth))
   p99s = entries.filter_map(entry => entry.window?.p99_us)
   """
-    <dl>{figures}</dl>
-    {chart("Depth", depths, "ceiling", status.settings.ceiling)}
-    {chart("Each window's p99 (µs)", p99s, "target", status.settings.target_us)}
+    <section>
+      <dl>{figures}</dl>
+      {chart("Depth", depths, "ceiling", status.settings.ceiling)}
+      {chart("Each window's p99 (µs)", p99s, "target", status.settings.target_us)}
+    </section>
+    {sweeps}
     """
 }
 
 fn figure(label: Str, value: Str) -> Html { "<div><dt>{label}</dt><dd>{value}</dd></div>" }
 
-const plot_width = 600
-const plot_height = 120
+pub const plot_width = 600
+pub const plot_height = 120
 
 // Draws the values from left to right, with a dashed line at the limit.
 fn chart(title: Str, values: [Int], limit_name: Str, limit: Int) -> Html {
@@ -87,4 +90,4 @@ fn chart(title: Str, values: [Int], limit_name: Str, limit: Int) -> Html {
     """
 }
 
-fn y_of(value: Int, top: Int) -> Int { plot_height - value * plot_height / top }
+pub fn y_of(value: Int, top: Int) -> Int { plot_height - value * plot_height / top }
