@@ -3,6 +3,9 @@ const element = (id) => document.getElementById(id);
 // The limit is longer than the 5 s that a change of settings may wait for commands to finish.
 const request = (path, options) => fetch(path, { ...options, signal: AbortSignal.timeout(10_000) });
 
+const send = (method, path, body) =>
+  request(path, { method, headers: { "content-type": "application/json" }, body: JSON.stringify(body) });
+
 let isStreamBroken = false;
 
 // One fetch runs at a time, so an old panel can't replace a newer one.
@@ -19,6 +22,7 @@ async function refresh() {
       const response = await request("/panel");
       if (!response.ok) throw new Error(response.statusText);
       element("panel").innerHTML = await response.text();
+      element("cancel-sweep").disabled = !element("running-sweep");
       element("offline").hidden = !isStreamBroken;
     } catch {
       element("offline").hidden = false;
@@ -57,11 +61,8 @@ function fill(inputs, settings) {
 // Only edited fields are sent, so this doesn't undo what another engineer has set.
 async function apply(inputs) {
   const edited = inputs.filter(isEdited);
-  const response = await request("/settings", {
-    method: "PATCH",
-    headers: { "content-type": "application/json" },
-    body: JSON.stringify(Object.fromEntries(edited.map((input) => [input.name, Number(input.value)]))),
-  });
+  const patch = Object.fromEntries(edited.map((input) => [input.name, Number(input.value)]));
+  const response = await send("PATCH", "/settings", patch);
   const reply = await response.json();
   if (!response.ok) {
     // The edits may clash with a setting that has changed since the form was filled in.
@@ -73,13 +74,45 @@ async function apply(inputs) {
   return response.status === 202 ? "Saved, and waiting for commands to finish." : "In force.";
 }
 
-// A reply fills the form in, so the form takes no more edits until it has come.
-element("settings").addEventListener("submit", async (event) => {
-  event.preventDefault();
-  const inputs = [...event.target.querySelectorAll("input")];
-  if (inputs.some((input) => input.readOnly)) return;
-  for (const input of inputs) input.readOnly = true;
-  element("outcome").textContent = "Applying…";
-  element("outcome").textContent = await apply(inputs).catch(() => "The server didn't answer.");
-  for (const input of inputs) input.readOnly = false;
+// Depths are split at commas or spaces, and left for the server to check.
+async function startSweep(inputs) {
+  const typed = Object.fromEntries(inputs.map((input) => [input.name, input.value.trim()]));
+  const response = await send("POST", "/sweeps", {
+    depths: typed.depths ? typed.depths.split(/[\s,]+/).filter(Boolean).map(Number) : undefined,
+    step_ms: Number(typed.step_ms),
+    label: typed.label || undefined,
+  });
+  const reply = await response.json();
+  return response.ok ? `Sweep ${reply.id} was started.` : reply.message;
+}
+
+async function cancelSweep(id) {
+  const response = await request(`/sweeps/${id}/cancel`, { method: "POST" });
+  return response.ok ? `Sweep ${id} was canceled.` : (await response.json()).message;
+}
+
+async function report(outcome, meanwhile, work) {
+  element(outcome).textContent = meanwhile;
+  element(outcome).textContent = await work.catch(() => "The server didn't answer.");
+}
+
+// A reply may fill the form in, so the form takes no more edits until it has come.
+function onSubmit(form, outcome, meanwhile, act) {
+  element(form).addEventListener("submit", async (event) => {
+    event.preventDefault();
+    const inputs = [...event.target.querySelectorAll("input")];
+    if (inputs.some((input) => input.readOnly)) return;
+    for (const input of inputs) input.readOnly = true;
+    await report(outcome, meanwhile, act(inputs));
+    for (const input of inputs) input.readOnly = false;
+  });
+}
+
+onSubmit("settings", "outcome", "Applying…", apply);
+onSubmit("sweep", "sweep-outcome", "Starting…", startSweep);
+
+// The button is outside the panel, which could be redrawn in the middle of a click.
+element("cancel-sweep").addEventListener("click", () => {
+  element("cancel-sweep").disabled = true;
+  report("sweep-outcome", "Canceling…", cancelSweep(element("running-sweep").value)).then(refresh);
 });

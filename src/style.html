@@ -5,6 +5,7 @@
   dt, label { font-size: 0.85rem; color: #555; }
   dd { margin: 0; min-width: 5rem; font-size: 1.75rem; font-variant-numeric: tabular-nums; }
   input { display: block; width: 6rem; font: inherit; padding: 0.3rem; }
+  input[type=text] { width: 12rem; }
   input:read-only { opacity: 0.6; }
   button { font: inherit; padding: 0.3rem 1rem; }
   table { width: 100%; border-collapse: collapse; font-size: 0.85rem; margin-bottom: 1rem; }

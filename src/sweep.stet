@@ -8,6 +8,8 @@ pub type Depths = List<Depth>
 pub type StepMillis = Int where 100 <= it <= 60_000
 pub type Label = Text where it.char_count() <= 100, "must be at most 100 characters"
 
+pub const default_step_ms = 2000
+
 pub type Progress = running | done | canceled | interrupted
 
 // What was measured at one depth. A p99 is none if it had no samples.

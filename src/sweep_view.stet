@@ -6,8 +6,19 @@ import ./view { plot_height, plot_width, y_of }
 // `sweeps` has the newest first, each with its id.
 pub fn section(sweeps: [(Int, Sweep)]) -> Html {
   (id, newest) = sweeps.first() else return "<h2>Sweep</h2><p>No sweep has been run yet.</p>"
+
+  // This tells the page's Cancel button which sweep the engineer is looking at.
+  marker: Html = if newest.state == :running {
+    """
+      <data id="running-sweep" value="{id}"></data>
+      """
+  } else {
+    ""
+  }
+
   """
     <section>
+      {marker}
       <h2>{title(id, newest)}</h2>
       <p>{verdict(newest)}</p>
       {step_table(newest)}

@@ -6,7 +6,7 @@ import server/http { Anyone, NoLimit, Request, Response }
 import server/rules
 import server/verbs { Verbs }
 import ./state { database, State }
-import ./sweep { Depths, Label, Progress, Step, StepMillis, Sweep, default_depths }
+import ./sweep { Depths, Label, Progress, Step, StepMillis, Sweep, default_depths, default_step_ms }
 import ./traffic { Traffic }
 import ./tuning { Depth }
 
@@ -37,7 +37,12 @@ pub fn end_running(edit state: State, ending: Progress) {
   _ = state.sweeps.update(id, sweep => { sweep.state = ending })
 }
 
-data NewSweep { depths: Depths? = none, step_ms: StepMillis = 2000, label: Label? = none }
+data NewSweep {
+  depths: Depths? = none,
+  step_ms: StepMillis = default_step_ms,
+  label: Label? = none,
+}
+
 NewSweep is Json { null_is_none = false }
 
 // Returns the new sweep's id.

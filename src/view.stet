@@ -1,6 +1,7 @@
 // The markup of the engineer's page.
 import markup
 import ./state { Entry }
+import ./sweep { default_step_ms }
 import ./traffic { Status }
 import ./tuning { Settings }
 
@@ -25,6 +26,15 @@ pub fn page(panel: Html, saved: Settings) -> Html {
     <h1>Queue depth autotuner</h1>
     <p id="offline" role="alert" hidden>The server isn't answering, so these figures are old.</p>
     <div id="panel">{panel}</div>
+    <h2>New sweep</h2>
+    <form id="sweep">
+      <label>Depths <input type="text" name="depths" value="" placeholder="floor to ceiling, doubling"></label>
+      <label>Step (ms) <input type="number" required name="step_ms" value="{default_step_ms}"></label>
+      <label>Label <input type="text" name="label" value=""></label>
+      <button>Start</button>
+      <button id="cancel-sweep" type="button" disabled>Cancel the sweep</button>
+    </form>
+    <p id="sweep-outcome" role="status"></p>
     <h2>Settings</h2>
     <form id="settings">{fields}<button>Apply</button></form>
     <p id="outcome" role="status"></p>

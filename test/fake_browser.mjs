@@ -37,6 +37,7 @@ class Element extends EventTarget {
   constructor(html, attributes) {
     super();
     this.hidden = "hidden" in attributes;
+    this.disabled = "disabled" in attributes;
     this.textContent = "";
     this.innerHTML = "";
     const form = html.match(new RegExp(`<form id="${attributes.id}">(.*?)</form>`, "s"))?.[1] ?? "";
@@ -105,7 +106,8 @@ export class Tab {
   async open(origin) {
     this.#origin = origin;
     const html = await (await this.fetch("/")).text();
-    for (const attributes of tags(html).filter((tag) => tag.id)) {
+    const outsidePanel = html.replace(/<section.*<\/section>/s, "");
+    for (const attributes of tags(outsidePanel).filter((tag) => tag.id)) {
       this.#elements.set(attributes.id, new Element(html, attributes));
     }
 
@@ -113,7 +115,7 @@ export class Tab {
     const script = await this.fetch(src);
     assert.equal(script.headers.get("content-type"), "text/javascript");
     vm.runInNewContext(`"use strict";${await script.text()}`, {
-      document: { getElementById: (id) => this.#elements.get(id) ?? null },
+      document: { getElementById: (id) => this.element(id) ?? null },
       fetch: (path, options) => this.fetch(path, options),
       setTimeout: (callback, ms) => void Promise.race([this.wait(ms), this.#skipped(ms)]).then(callback),
       setInterval: (callback, ms) => this.#every(ms, callback),
@@ -166,9 +168,19 @@ export class Tab {
     return Promise.race([this.network(path, send), timedOut]);
   }
 
-  element(id) { return this.#elements.get(id); }
+  // An element inside the panel has only its attributes.
+  element(id) {
+    return this.#elements.get(id) ?? tags(this.#elements.get("panel").innerHTML).find((tag) => tag.id === id);
+  }
 
-  field(name) { return this.element("settings").inputs.find((input) => input.name === name); }
+  field(name) {
+    return [...this.#elements.values()].flatMap((form) => form.inputs).find((input) => input.name === name);
+  }
+
+  click(id) {
+    assert(!this.element(id).disabled, `${id} is disabled`);
+    this.element(id).dispatchEvent(new Event("click"));
+  }
 
   canType() { return this.element("settings").inputs.every((input) => !input.readOnly); }
 
@@ -180,9 +192,9 @@ export class Tab {
   }
 
   // Types the values into the form, and presses its button.
-  submit(values) {
+  submit(values, id = "settings") {
     this.type(values);
-    const form = this.element("settings");
+    const form = this.element(id);
     assert(form.canSubmit, "the form has no button");
     assert(!form.dispatchEvent(new Event("submit", { cancelable: true })), "the tab left the page");
   }

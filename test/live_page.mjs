@@ -294,3 +294,53 @@ test("whichever requests go silent, old figures are marked and the form is answe
     await eventually(() => figure("Depth"), `${floor}`);
   }
 });
+
+const sweepOutcome = () => tab.element("sweep-outcome").textContent;
+const shows = (text) => tab.element("panel").innerHTML.includes(text);
+const canCancel = () => !tab.element("cancel-sweep").disabled;
+
+test("the page starts a sweep, and follows it to its end", async () => {
+  tab.submit({ depths: " 1, 2 4,", step_ms: 100, label: "fw 2.1" }, "sweep");
+  await eventually(sweepOutcome, "Sweep 1 was started.");
+  const { depths, step_ms, label } = await call("GET", "/sweeps/1");
+  assert.deepEqual([depths, step_ms, label], [[1, 2, 4], 100, "fw 2.1"]);
+  await eventually(() => shows("since each step fell short of its depth. More clients are needed"), true);
+  assert(!canCancel());
+});
+
+test("the page cancels the sweep that it shows, whoever started it", async () => {
+  assert(!canCancel());
+  tab.submit({ step_ms: 60_000 }, "sweep");
+  await eventually(canCancel, true);
+  const { depths, label } = await call("GET", "/sweeps/1");
+  assert.deepEqual([depths, label], [[1, 2, 4, 8, 16, 32, 64], null]);
+
+  tab.close();
+  tab = new Tab();
+  await tab.open(origin);
+  await eventually(canCancel, true);
+  tab.click("cancel-sweep");
+  await eventually(() => [sweepOutcome(), shows("was canceled"), canCancel()], ["Sweep 1 was canceled.", true, false]);
+
+  tab.submit({ step_ms: 60_000 }, "sweep");
+  await eventually(() => shows("<li>Sweep 1 (canceled, no recommendation)</li>") && canCancel(), true);
+  tab.click("cancel-sweep");
+  await eventually(sweepOutcome, "Sweep 2 was canceled.");
+});
+
+test("the page says why a sweep was refused", async () => {
+  const refusals = {
+    "8, 4": "each higher than the last",
+    "65": "between the floor and the ceiling",
+    "1, two": "depths[1]",
+  };
+  for (const [depths, why] of Object.entries(refusals)) {
+    tab.submit({ depths }, "sweep");
+    await eventually(() => sweepOutcome().includes(why) || sweepOutcome(), true);
+  }
+
+  tab.submit({ depths: "4", step_ms: 60_000 }, "sweep");
+  await eventually(sweepOutcome, "Sweep 1 was started.");
+  tab.submit({}, "sweep");
+  await eventually(sweepOutcome, "another sweep is running");
+});
