@@ -388,3 +388,14 @@ test "while clients and engineers act at once on a sweep, the commands in flight
     expect depth() == 2 and Peers.most_at_once <= 4 and status().json_at("sweep") == "null"
   })
 }
+
+test "a command that's sent as soon as a sweep has been accepted is measured" {
+  with_server(() => {
+    _ = simulate(only: [], () => {
+      expect start_sweep(`{"depths":[2],"step_ms":10000}`).status() == 201
+      send(command(1ms))
+    })
+
+    expect becomes_true(15s, () => steps().map(step => step.completed) == [1])
+  })
+}

@@ -11,7 +11,7 @@ import ./traffic { Traffic }
 import ./tuning { Depth }
 
 const max_sweeps = 100
-const max_wait_for_cancel = 5s
+const max_wait_for_sweeper = 5s
 
 pub fn add_routes(edit router: http.Router<()>) {
   router.write("POST /sweeps", start)
@@ -95,6 +95,7 @@ fn report(state: State, id: Int) -> Report {
   }
 }
 
+// Responds once tuning has paused, so that a command that's sent afterward is measured.
 fn start(_: Anyone<NoLimit>, request: Request, new: NewSweep) -> Response {
   response = database.write(request, rules.no_caller(), (state, tx) => {
     id = add(edit state, new, tx.now)
@@ -102,6 +103,10 @@ fn start(_: Anyone<NoLimit>, request: Request, new: NewSweep) -> Response {
   })
 
   traffic.work_added.wake_all()
+  _ = traffic.work_added.wait_until(max_wait_for_sweeper, () => {
+    if running_id(database.state()) is some(id) { Traffic.has_begun(id) } else { true }
+  })
+
   response
 }
 
@@ -128,7 +133,7 @@ fn cancel(_: Anyone<NoLimit>, request: Request, id: Int) -> Report {
   })
 
   traffic.work_added.wake_all()
-  _ = traffic.settled.wait_until(max_wait_for_cancel, () => {
+  _ = traffic.settled.wait_until(max_wait_for_sweeper, () => {
     not Traffic.is_paused_for(id) and not Traffic.has_work(database.state().settings)
   })
 

@@ -25,6 +25,7 @@ pub locked port Traffic = LiveTraffic {
   has_settled_on,
   status,
   show_recent,
+  has_begun,
   begin_sweep,
   can_start_step,
   start_step,
@@ -102,7 +103,7 @@ const admitted = tasks.Notify.new()
 // It's woken each time that a plan is carried out, or a sweep ends.
 pub const settled = tasks.Notify.new()
 
-// Wake this when `has_work` may have become true, or a sweep may be able to go on or have ended.
+// Wake this when `has_work` may have become true, or a sweep has begun, ended or can go on.
 pub const work_added = tasks.Notify.new()
 
 pub fn LiveTraffic.new(take gate: Gate, last_sweep: Int) -> LiveTraffic {
@@ -247,11 +248,14 @@ fn LiveTraffic.status(self, sweep: Int?) -> Status {
 
 fn LiveTraffic.show_recent(edit self, recent: Summary) { @recent = recent }
 
+fn LiveTraffic.has_begun(self, id: Int) -> Bool { id <= @last_sweep }
+
 // Returns false for a sweep that began before the server or its task was restarted.
 fn LiveTraffic.begin_sweep(edit self, id: Int) -> Bool {
-  if id <= @last_sweep { return false }
+  if @has_begun(id) { return false }
   @last_sweep = id
   @gate.hold()
+  work_added.wake_all()
   true
 }
 

@@ -112,6 +112,40 @@ def test_tuning():
     assert KNEE < Device.most_busy <= max(entry["depth"] for entry in windows()), Device.most_busy
 
 
+def test_longest_sweep():
+    assert call("PATCH", "/settings", '{"ceiling":32,"window_ms":60000}')[0] == 200
+    depth = get("/status")["depth"]
+    history = windows()
+    wanted = {"depths": list(range(1, 33)), "step_ms": 100, "label": "é" * 100}
+    assert call("POST", "/sweeps", json.dumps(wanted))[0] == 201
+    with ThreadPoolExecutor(24) as pool:
+        statuses = pool.map(lambda _: call("POST", "/commands", '{"op":"write"}')[0], range(120))
+        assert list(statuses) == [200] * 120
+
+    deadline = time.monotonic() + 40
+    while (status := get("/status"))["sweep"] or status["depth"] != depth:
+        assert time.monotonic() < deadline, status
+        time.sleep(0.02)
+
+    sweep = get("/sweeps/1")
+    steps = sweep["steps"]
+    assert sweep["state"] == "done" and [step["depth"] for step in steps] == wanted["depths"], sweep
+    assert sum(step["completed"] for step in steps) == 120, steps
+    for step in steps:
+        assert step["most_in_flight"] <= step["depth"] and step["failed"] == 0, step
+        assert step["per_second"] == step["completed"] * 1_000_000 // step["elapsed_us"], step
+        assert step["p99_us"] == step["write_p99_us"] and step["read_p99_us"] is None, step
+
+    rates = {
+        step["depth"]: step["per_second"]
+        for step in steps
+        if step["most_in_flight"] == step["depth"] and step["p99_us"] <= sweep["target_us"]
+    }
+    near_best = [depth for depth, rate in rates.items() if 20 * rate >= 19 * max(rates.values())]
+    assert sweep["recommended"] == min(near_best, default=None) and sweep["needs_more_load"], sweep
+    assert windows() == history
+
+
 def test_largest_commands():
     data = base64.b64encode(os.urandom(1_499_000)).decode()
     command = json.dumps({"op": "write", "lba": 0, "data": data}).encode().ljust(MAX_COMMAND)
@@ -140,6 +174,7 @@ def main():
     try:
         assert proxy.stdout.readline().startswith(b"ready")
         test_tuning()
+        test_longest_sweep()
         test_largest_commands()
         test_write_that_is_answered_unread()
     finally:
