@@ -76,6 +76,22 @@ fn send_in_turn(op: Op, command: [u8]) -> web.SendResult {
   claim Traffic.record.calls.size <= 1 and (fails or Traffic.record called)
   claim before Traffic.record(_, _, _, _) { Device.send returned _ and Traffic.leave never called }
 
+  // For a sweep, it's counted once if it's sent and not otherwise, while its ticket is in flight.
+  claim Traffic.count_sent.calls.size <= 1
+  claim before Device.send(_, _) { Traffic.count_sent called }
+  claim if fails { Traffic.count_sent never called }
+  claim before Traffic.count_sent() {
+    Traffic.leave never called
+      and any Traffic.arrive() returned place { Traffic.is_in_flight(place.ticket) returned true }
+  }
+
+  claim before Traffic.record(ticket, recorded_op, _, is_success) {
+    recorded_op == op
+      and (any Traffic.arrive() returned place { place.ticket == ticket })
+      and last Device.send returned outcome
+      and is_success == (outcome is :response(answer) and 200 <= answer.status <= 299)
+  }
+
   place = Traffic.arrive()
   if not place.wait_for_turn(max_wait_in_line) { fail error.new(503, code: "queue_timed_out") }
 

@@ -56,8 +56,27 @@ pub fn default_depths(settings: Settings) -> Depths {
 
 fn Step.reached_depth(self) -> Bool { @most_in_flight >= @depth }
 
+spec fn Step.qualifies(self, target_us: Int) -> Bool {
+  @most_in_flight >= @depth
+    and @completed > 0
+    and @failed == 0
+    and @p99_us is some(p99_us)
+    and p99_us <= target_us
+}
+
+// Whether a step qualifies, and is within 5 percent of every other that does.
+spec fn Sweep.is_near_best(self, step: Step) -> Bool {
+  step.qualifies(@target_us) and every other in @steps {
+    if other.qualifies(@target_us) {
+      20 * (other.per_second - step.per_second) <= other.per_second
+    }
+  }
+}
+
 // Returns none if the step qualifies.
 pub fn Step.flaw(self, target_us: Int) -> Flaw? {
+  claim (result is none) == @qualifies(target_us)
+
   if not @reached_depth() { return :not_reached }
   if @failed > 0 { return :had_failures }
   if @completed == 0 { return :nothing_completed }
@@ -66,6 +85,29 @@ pub fn Step.flaw(self, target_us: Int) -> Flaw? {
 
 // The smallest qualifying depth with at least 95 percent of the best qualifying throughput.
 pub fn Sweep.recommended(self) -> Depth? {
+  claim (result is not none)
+    == (@state == :done and any step in @steps { step.qualifies(@target_us) })
+  claim if result is some(depth) {
+    any step in @steps { step.depth == depth and @is_near_best(step) }
+  }
+
+  claim if result is some(depth) {
+    every step in @steps {
+      if @is_near_best(step) { depth <= step.depth }
+    }
+  }
+
+  // Nobody is told to use a depth that was never tried, or at which commands failed or were slow.
+  claim if result is some(depth) {
+    any step in @steps {
+      step.depth == depth
+        and step.most_in_flight >= depth
+        and step.failed == 0
+        and step.p99_us is some(p99_us)
+        and p99_us <= @target_us
+    }
+  }
+
   if @state != :done { return none }
   qualifying = @steps.filter(step => step.flaw(@target_us) is none)
   best = try qualifying.max_by(step => step.per_second)
@@ -73,11 +115,21 @@ pub fn Sweep.recommended(self) -> Depth? {
   near_best.min_by(step => step.depth)?.depth
 }
 
-pub fn Sweep.needs_more_load(self) -> Bool { @steps.any(step => not step.reached_depth()) }
+pub fn Sweep.needs_more_load(self) -> Bool {
+  claim result == any step in @steps { step.most_in_flight < step.depth }
+
+  @steps.any(step => not step.reached_depth())
+}
 
 // Brings the record up to date with the steps that have finished. One that was canceled while some
 // waited to be saved still gets them.
 pub fn Sweep.catch_up(edit self, finished: [Step], is_over: Bool) {
+  // A saved step is never lost or changed, and a sweep that has ended stays as it ended.
+  claim @steps.size == max(old @steps.size, finished.size)
+    and @steps[..old @steps.size] == old @steps
+  claim if old @state != :running { @state == old @state }
+  claim if @state == :done and old @state != :done { @steps.size == @depths.size }
+
   if finished.size > @steps.size { @steps.extend(finished[@steps.size..]) }
   if @state != :running { return }
   if @steps.size == @depths.size { @state = :done } else if is_over { @state = :interrupted }

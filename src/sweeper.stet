@@ -69,6 +69,12 @@ fn measure(id: Int, sweep: Sweep, settings: Settings, report: fn([Step])) -> Lis
 
 // Returns none if the sweep ends first.
 fn measure_step(id: Int, depth: Depth, step_ms: StepMillis, settings: Settings) -> Step? {
+  claim if result is some(step) {
+    last Traffic.finish_step returned some(tally)
+      and step.completed == tally.completed
+      and step.completed + step.failed == tally.sent
+  }
+
   if not wait_for(id, () => Traffic.can_start_step(depth, settings)) { return none }
   depth_before = try Traffic.start_step(depth, step_ms, settings)
   if depth != depth_before {

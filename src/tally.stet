@@ -47,6 +47,14 @@ pub fn Tally.add_sample(edit self, op: Op, latency_us: Int) {
 pub fn Tally.note_ended(edit self, now: MonotonicTime) { @last_ended = now }
 
 pub fn Tally.to_step(self) -> Step {
+  claim result.depth == @depth and result.most_in_flight == @most_in_flight
+  claim result.completed == @completed and result.completed + result.failed == @sent
+  claim result.elapsed_us == max((@last_ended - @started).micros(), @step_ms * 1000)
+  claim result.per_second == result.completed * 1_000_000 / result.elapsed_us
+  claim percentile.is_p99(result.p99_us, @read_samples + @write_samples)
+  claim percentile.is_p99(result.read_p99_us, @read_samples)
+  claim percentile.is_p99(result.write_p99_us, @write_samples)
+
   elapsed_us = max((@last_ended - @started).micros(), @step_ms * 1000)
   Step {
     depth: @depth,

@@ -69,6 +69,24 @@ pub type LiveTraffic {
     }
   }
   claim every method except [record, collect] { @uncollected == old @uncollected }
+  // A sweep sends only during a step, at that step's depth.
+  claim if @gate.mode == :stepping { @tally is some(tally) and tally.depth == @gate.depth }
+  claim if @tally is some(tally) {
+    @gate.mode != :tuning and @gate.in_flight.size <= tally.most_in_flight <= tally.depth
+  }
+  // With the claims on `start_step` and `finish_step`, a command's whole flight is inside one step
+  // or outside them all, unless its step is dropped.
+  claim every method except [start_step, finish_step, end_sweep] {
+    (@tally is none) == (old @tally is none)
+  }
+  // Nothing else adds to a step's counts, or takes from them.
+  claim every method except [start_step, finish_step, end_sweep, count_sent] {
+    @tally?.sent == (old @tally)?.sent
+  }
+  claim every method except [start_step, finish_step, end_sweep, record] {
+    @tally?.completed == (old @tally)?.completed
+  }
+  claim every method except [end_sweep] { @stragglers == old @stragglers }
 
 // The samples that came since the last batch. Any later sample finishes at `now` or after it.
 pub data Batch {
@@ -107,6 +125,8 @@ pub const settled = tasks.Notify.new()
 pub const work_added = tasks.Notify.new()
 
 pub fn LiveTraffic.new(take gate: Gate, last_sweep: Int) -> LiveTraffic {
+  require gate.mode == :tuning
+
   LiveTraffic { gate, last_sweep }
 }
 
@@ -127,6 +147,8 @@ fn LiveTraffic.is_in_flight(self, ticket: Ticket) -> Bool {
 }
 
 fn LiveTraffic.count_sent(edit self) {
+  claim if old @tally is some(before) { @tally is some(tally) and tally.sent == before.sent + 1 }
+
   if edit @tally is some(tally) { tally.count_sent() }
 }
 
@@ -140,6 +162,10 @@ fn LiveTraffic.record(edit self, ticket: Ticket, op: Op, latency_us: Int, succee
     }
   } else {
     @uncollected == old @uncollected
+  }
+
+  claim if old @tally is some(before) {
+    @tally is some(tally) and tally.completed == before.completed + if succeeded { 1 } else { 0 }
   }
 
   if succeeded and edit @tally is some(tally) { tally.count_completed() }
@@ -266,6 +292,17 @@ fn LiveTraffic.can_start_step(self, depth: Depth, saved: Settings) -> Bool {
 
 // Returns the depth that it moved from, or none if the step can't start.
 fn LiveTraffic.start_step(edit self, depth: Depth, step_ms: StepMillis, saved: Settings) -> Depth? {
+  claim if result is none {
+    identical(self, old self)
+  } else {
+    old @tally is none
+      and old @gate.in_flight.size == 0
+      and @tally is some(tally)
+      and tally.depth == depth
+      and tally.sent == 0
+      and tally.completed == 0
+  }
+
   if not @can_start_step(depth, saved) { return none }
   depth_before = @gate.depth
   var tally = Tally(depth, step_ms, Clock.monotonic())
@@ -284,6 +321,12 @@ fn LiveTraffic.can_finish_step(self) -> Bool {
 
 // Returns none unless the step's time is up, and its commands have all ended.
 fn LiveTraffic.finish_step(edit self) -> Tally? {
+  claim if result is none {
+    identical(self, old self)
+  } else {
+    identical(result, old @tally) and @tally is none and @gate.in_flight.size == 0
+  }
+
   if not @can_finish_step() { return none }
   @gate.hold()
   @tally.take()
@@ -291,6 +334,15 @@ fn LiveTraffic.finish_step(edit self) -> Tally? {
 
 // Drops any unfinished step. If new settings ended the sweep, no command goes under the old ones.
 fn LiveTraffic.end_sweep(edit self, saved: Settings) {
+  claim @tally is none and @gate.mode == :tuning and @gate.plan is not none
+
+  // With the claim on `record`, no window counts a command that a step sent.
+  claim if old @tally is not none {
+    @stragglers == old @gate.in_flight
+  } else {
+    @stragglers == old @stragglers
+  }
+
   if @tally.take() is not none { @stragglers = @gate.in_flight }
   @gate.hold()
   wake(@gate.configure(saved))
