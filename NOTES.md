@@ -53,23 +53,33 @@ Tuning:
 - The first run starts at the floor, and a later one at the depth of the newest history entry.
 
 Sweeps:
+- Ids count up from 1. A sweep with no label has a null one, but a request that gives null for any
+  field, or has no body, gets 400. A bad request gets 400 even while another sweep runs.
 - One sweep runs at a time. It pauses tuning and drops the running window, but a waiting cut or
   waiting settings land first.
 - A step begins with nothing in flight, sends commands at its depth for `step_ms`, and then holds new
   ones back until its own have all ended. Commands in line keep their order and their time limit.
+- A step has reached its depth if that many commands were in flight even once. A command that's
+  never sent, as when it times out in line, isn't one of its failures.
+- Commands are also held back while a step's p99s are worked out, which takes about 0.1 s for each
+  million. That time is in no step.
 - A step qualifies if it reached its depth, completed something, had no failures, and has a p99 at or
   under the target that was saved at the sweep's start. Only a sweep that's done recommends a depth,
   and that changes no setting.
 - A cancel, or a change to a setting's value, leaves a sweep `canceled`. A restart leaves it
-  `interrupted`. Its finished steps are kept, and an unfinished one isn't.
+  `interrupted`. Its finished steps are kept, and an unfinished one isn't. A step is unfinished if
+  a shutdown begins during it.
 - However a sweep ends, the depth returns to where tuning left it, or to the nearer bound, once the
   commands in flight fit. A new window then begins.
 - A sweep's moves are logged. Neither they nor its commands appear in history or affect tuning, even
   if a command outlasts the sweep. Its commands do count in the sliding p99.
-- The newest 100 sweeps are kept.
+- The newest 100 sweeps are kept, and each is shown as it's saved. A slow or failing disk doesn't
+  hold up the steps or the return to tuning, but the sweep reads as `running` until its end is saved.
+  So a canceled one can still gain steps that had finished.
 
 The page:
 - It marks its figures as old while it can't follow the server, and keeps trying. If the server goes
   silent, that takes up to 15 s.
 - Its settings form sends only the fields that were edited. After Apply, the others show what's
   saved, even if the edits were refused. It takes no more edits until the reply has come.
+- Its Cancel button cancels the sweep that it's showing, whoever started it.

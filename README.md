@@ -3,31 +3,38 @@
 A proxy that finds how many commands to keep outstanding at a storage device. It forwards clients'
 reads and writes, with at most `depth` in flight. At the end of each window it raises the depth by
 one if the window's p99 latency is under the target, and cuts it by a factor if it's over.
-NOTES.md has the finer rules.
+A sweep measures the clients' traffic at several depths, and names the one to use. NOTES.md has the
+finer rules.
 
 ## Running it
 
     stet build
     DEVICE_URL=http://127.0.0.1:9000/commands tmp/main
 
-Open http://127.0.0.1:8080 to watch the depth and latency, and to change the settings. Or:
+Open http://127.0.0.1:8080 to watch the depth and latency, run a sweep or change the settings. Or:
 
     curl 127.0.0.1:8080/commands --json '{"op":"read","lba":0,"blocks":8}'
     curl -X PATCH 127.0.0.1:8080/settings --json '{"target_us":2000,"ceiling":128}'
     curl 127.0.0.1:8080/status
+    curl 127.0.0.1:8080/sweeps --json '{"depths":[1,2,4,8,32],"label":"fw 2.1"}'
 
-`HOST` and `PORT` say where it listens, and `DATA` is the folder for its settings and history
-(`data` by default). Each change of depth is logged with its window's p99. **Nobody signs in, so
-anyone who can reach the proxy can write to the device.** If `HOST` isn't a loopback address, set
-`HOSTS` to the proxy's names, or another site's page could reach it through an engineer's browser.
+`HOST` and `PORT` say where it listens, and `DATA` is the folder for its settings, history and
+sweeps (`data` by default). Each change of depth is logged, with the p99 of any window that made it.
+**Nobody signs in, so anyone who can reach the proxy can write to the device.** If `HOST` isn't a
+loopback address, set `HOSTS` to the proxy's names, or another site's page could reach it through an
+engineer's browser.
 
 | Route | What it does |
 |-|-|
 | `POST /commands` | Posts the body to the device, and returns its status and body. A command is a JSON object of up to 2 MB whose `op` is `read` or `write` |
-| `GET /status` | The depth, the commands in flight and waiting, the sliding p99 and the settings in force |
+| `GET /status` | The depth, the commands in flight and waiting, the sliding p99, the settings in force, and the id of any running `sweep` |
 | `GET /settings` | The saved settings |
 | `PATCH /settings` | Changes some. 200 means they're in force, and 202 that they're saved but still waiting for commands to finish. 409 means that a newer change has replaced some of them |
 | `GET /history` | Each window's p99 and depth, newest first. It takes `limit`, and `from` set to the last page's `next` |
+| `POST /sweeps` | Starts a sweep, and answers 201 with it, or 409 while another runs |
+| `GET /sweeps` | The newest 100, newest first, under `sweeps` |
+| `GET /sweeps/{id}` | One sweep, with its `state`, its finished `steps` and the `recommended` depth |
+| `POST /sweeps/{id}/cancel` | Cancels it and answers 200 with it, or 409 if it has ended |
 | `GET /events` | Server-sent `changed` events, which say to read the status again |
 | `GET /healthz` | 200 while it's serving |
 
@@ -47,6 +54,27 @@ A window's samples are kept in memory, at up to 50 bytes each. So 60 s of 100,00
 needs about 300 MB. The limit on open files bounds the commands in flight and in line, whatever the
 depth is: 20,000 files allow about 5,600. More get 503, and so does a new watcher of `/events`.
 
+## Sweeps
+
+Keep your clients running, and start a sweep. Tuning pauses while it sends their commands at each
+depth in turn, and then goes on from where it was. Changing a setting cancels the sweep.
+
+| Field | Default | Range |
+|-|-|-|
+| `depths` | The floor, each doubling of it below the ceiling, and the ceiling | 1 to 32 rising depths, within the saved floor and ceiling |
+| `step_ms` | 2,000 | 100 to 60,000 |
+| `label` | None | Up to 100 characters |
+
+Each finished step has its `depth`, `most_in_flight`, `completed` (2xx answers), `failed`,
+`elapsed_us`, `per_second`, `p99_us`, `read_p99_us` and `write_p99_us`. It qualifies if it reached
+its depth, completed something, had no failures, and has a p99 at or under the target. Once the sweep
+is `done`, `recommended` is the smallest qualifying depth with at least 95 percent of the best
+qualifying throughput. It's advice, and changes no setting. `needs_more_load` says that a step never
+reached its depth, so more clients are needed to judge it.
+
+A step's samples are kept in memory until it ends, as a window's are. If there's too little memory
+to sort them, the sweep is interrupted and tuning goes on.
+
 ## What's proved, and what's only tested
 
 `stet prove --thorough` checks the proofs, and `stet test --thorough --scripts` runs the tests.
@@ -54,14 +82,16 @@ depth is: 20,000 files allow about 5,600. More get 503, and so does a new watche
 ### Proved, for every input
 
 The depth:
-- The gate that admits commands never has more in flight than the current depth, even during a cut.
+- The gate that admits commands never has more in flight than the current depth, even during a cut
+  or a sweep.
 - Depth stays between the floor and the ceiling in force, and is never zero.
-- Only the end of a window or new settings move it. Commands that come and go can't call off a
-  change that's waiting, and a lower depth holds new commands back while it waits.
+- Only the end of a window, new settings or a sweep move it. Commands that come and go can't call
+  off a change that's waiting, and a lower depth holds new commands back while it waits.
 - After a window, the next depth is one more if the p99 is under the target, and the depth times the
   factor if it's over, within the bounds. A cut always lowers a depth that's above the floor.
 - Any two cuts in one run are at least a whole window apart. New settings aren't a way around that:
   they leave the depth alone if it's within their bounds, and otherwise move it to the nearer one.
+  A sweep's moves aren't cuts.
 
 The p99:
 - The p99 that ends a window is the smallest sample that at least 99 percent of that window's
@@ -77,6 +107,16 @@ Commands:
 - A command is handed to the HTTP client at most once, unchanged, and marked as never to be
   repeated. If a whole answer comes back, the route returns its status and body, except that it
   never reports success for a command that the device is known not to have taken whole.
+
+Sweeps:
+- A step starts and finishes with nothing in flight. Each command that's sent in between counts in
+  it once, as completed if it got a 2xx answer and otherwise as failed, and no other command counts.
+- A sweep that's done recommends a depth exactly when a step qualifies, and no other sweep does. It's
+  the smallest qualifying depth within 5 percent of the best qualifying throughput.
+- No window ends during a sweep, and a step's commands give no window a sample, even if they outlast
+  it. Tuning goes on from the depth where it left off, or the nearer bound.
+- Those are about the figures as they're worked out. Saving and reporting them is only tested, and
+  so are a step's timing, its peak in flight, and which latencies are its samples.
 
 Where the proofs stop:
 - They say what may happen, and not when. That a waiting command wakes up, that windows end on time
@@ -96,13 +136,15 @@ the built program against a real socket (test/live_device.py). They alone cover:
 - Measuring latency, telling a success from a failure, and the sliding p99 that engineers see.
 - Refusing what isn't a read or a write, the proxy's own error replies, and content types.
 - Saving settings and history, the replies to changes that overlap, shutdowns and restarts.
+- Starting, canceling and interrupting a sweep, and keeping its moves out of history.
 - The log, live events, and the page's markup and charts.
 
-test/live_page.sh runs the page's script against the built program: live updates, the form,
+test/live_page.sh runs the page's script against the built program: live updates, the forms,
 refusals, slow or silent requests and a restart. It uses a small stand-in for a browser, so nothing
 checks how the page looks in a real one. It needs Node.js 20.3 or later, as `nodejs` or named by
 `NODEJS`, and is skipped without it.
 
 ### Checked at run time
 
-The ranges of the settings, and that saved history is never rewritten.
+The ranges of the settings and of a sweep's fields, that saved history is never rewritten, and that
+no setting changes under a sweep that's still running.
