@@ -75,7 +75,7 @@ Sweeps:
   if a command outlasts the sweep. Its commands do count in the sliding p99.
 - The newest 100 sweeps are kept, and each is shown as it's saved. A slow or failing disk doesn't
   hold up the steps or the return to tuning, but the sweep reads as `running` until its end is saved.
-  So a canceled one can still gain steps that had finished.
+  A cancel takes effect once it's saved, and the sweep can then still gain steps that had finished.
 
 The page:
 - It marks its figures as old while it can't follow the server, and keeps trying. If the server goes
