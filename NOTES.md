@@ -1,22 +1,26 @@
 # Notes
 
 ## Open questions
-None.
+1. May a busy answer cut the depth less than a window after the last cut? The cut is wanted "as soon
+   as possible", but SPEC.md allows one for each window, and one burst of 429s would otherwise take
+   the depth to the floor. For now rule 3 wins, and the cut waits until a window has passed.
 
 ## Rules that must always hold
 1. We never have more commands in flight to the device than the current depth, even during or after
    a sweep.
 2. Depth stays between the floor and the ceiling, and is never zero, even during or after a sweep.
-3. Depth is cut at most once per window, however many slow commands finish in it. A sweep's moves
-   aren't cuts.
+3. Depth is cut at most once per window, however many slow commands or busy answers finish in it. So
+   any two cuts in a run are at least `window_ms` apart. A sweep's moves aren't cuts.
 4. A window's p99 is the smallest sample that at least 99 percent of its samples don't exceed.
-5. At the end of a window, depth goes up by one if the p99 is under the target, and is cut by the
-   factor if it's over.
+5. At the end of a window with no busy answer, depth goes up by one if the p99 is under the target,
+   and is cut by the factor if it's over. A busy answer calls for that cut, whatever the p99 is.
 6. A command reaches the device at most once and unchanged, and its client gets the device's answer.
 7. Every command sent during a sweep's finished step counts in that step exactly once, and no other
    command does.
 8. A sweep's recommended depth is the smallest qualifying one within 5 percent of the best
    qualifying throughput.
+9. A window in which the device answered busy never raises the depth.
+10. Only a 429 from the device counts as busy, and each counts once in `/status`.
 
 ## Other rules
 Commands:
@@ -40,17 +44,33 @@ Tuning:
   target. So a device that refuses quickly isn't sent more.
 - A command counts in the window that it finishes in, even if it was sent before a cut. So one burst
   can cut the depth in every window until it has drained, and the depth can rise while commands hang.
-- A cut rounds down. A window with no samples, or with a p99 exactly on the target, changes nothing.
+- A cut rounds down. A window with no samples, or with a p99 exactly on the target, changes nothing
+  unless it had a busy answer.
 - A cut or a lower ceiling holds new commands back at once, and changes the depth in one step when
   those in flight fit. No window runs while it waits. The next begins when it lands.
 - New settings drop the window that's running and begin another, so changing them more often than
-  once a window stops all tuning. If the depth is outside the new bounds it moves to the nearer one,
-  and that doesn't count as a cut. Settings that are still waiting for commands to finish are
-  replaced by newer ones.
-- History has an entry for each window with samples and for each change of settings, and keeps the
-  newest 100,000. If the disk fails, tuning goes on, and the log says that entries were lost. A
-  shutdown waits up to 5 s for the disk to take the last of them.
+  once a window stops all tuning by the p99. If the depth is outside the new bounds it moves to the
+  nearer one, and that doesn't count as a cut. Settings that are still waiting for commands to finish
+  are replaced by newer ones.
+- History has an entry for each window with samples, each cut for a busy answer and each change of
+  settings, and keeps the newest 100,000. If the disk fails, tuning goes on, and the log says that
+  entries were lost. A shutdown waits up to 5 s for the disk to take the last of them.
 - The first run starts at the floor, and a later one at the depth of the newest history entry.
+
+Busy answers:
+- A 429 from the device is a busy answer, even if its client has left, or its body is lost and the
+  client gets 502.
+- It ends its window with a cut, at once or as soon as the last cut has been in force for the current
+  `window_ms`. Until then the depth stays as it is. New settings and sweeps don't shorten or restart
+  that wait, but a restart forgets the last cut.
+- At the floor, its window runs to its end and leaves the depth alone.
+- It belongs to the window that it finishes in, as a sample does. So one that comes while a cut or
+  new settings wait, or whose command a sweep sent, only counts in `/status`. If settings or a sweep
+  drop a window whose cut wasn't due yet, that cut is dropped too.
+- An entry's `busy` is true for every cut of a window with a busy answer, even if its p99 was over the
+  target too. At the floor, it's true only if the depth would otherwise have risen.
+- The entry and the log line for such a cut have the samples of the window so far, and the line ends
+  in `busy=1`.
 
 Sweeps:
 - Ids count up from 1. A sweep with no label has a null one, but a request that gives null for any
