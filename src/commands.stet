@@ -74,7 +74,9 @@ fn send_in_turn(op: Op, command: [u8]) -> web.SendResult {
   // Its latency is offered once, before it makes room. Otherwise a cut that was waiting for it
   // could land first, and its slowness would count in the next window.
   claim Traffic.record.calls.size <= 1 and (fails or Traffic.record called)
-  claim before Traffic.record(_, _, _, _) { Device.send returned _ and Traffic.leave never called }
+  claim before Traffic.record(_, _, _, _, _) {
+    Device.send returned _ and Traffic.leave never called
+  }
 
   // For a sweep, it's counted once if it's sent and not otherwise, while its ticket is in flight.
   claim Traffic.count_sent.calls.size <= 1
@@ -85,7 +87,7 @@ fn send_in_turn(op: Op, command: [u8]) -> web.SendResult {
       and any Traffic.arrive() returned place { Traffic.is_in_flight(place.ticket) returned true }
   }
 
-  claim before Traffic.record(ticket, recorded_op, _, is_success) {
+  claim before Traffic.record(ticket, recorded_op, _, is_success, _) {
     recorded_op == op
       and (any Traffic.arrive() returned place { place.ticket == ticket })
       and last Device.send returned outcome
@@ -104,7 +106,7 @@ fn send_in_turn(op: Op, command: [u8]) -> web.SendResult {
     result = settings.Given<Device>.get().send(command)
     latency = Clock.monotonic() - started
     succeeded = result is :response(answer) and answer.ok()
-    Traffic.record(place.ticket, op, latency.micros(), succeeded)
+    Traffic.record(place.ticket, op, latency.micros(), succeeded, device.is_busy(result))
     result
   })
 }

@@ -102,6 +102,26 @@ test "a device's failure is reported, and frees the command's place" {
   })
 }
 
+test "each 429 from the device counts once as busy, and no other failure does" {
+  with_server(() => {
+    fix_depth(4)
+    statuses = [429, 200, 428, 429, 430, 503, 429]
+    replies = simulate(only: [], () => tasks.map(statuses, status => send(command(10ms, status))))
+    expect replies.map(reply => reply.status()) == statuses
+    set_peer("device", each(:down, :drop, :stall))
+    _ = send(command(1ms, status: 429))
+    expect rig.status().int_at("busy") == 3
+  })
+}
+
+test "a busy answer counts even if its client has left" {
+  with_server(() => {
+    _ = anonymous().with_timeout(1s).post("/commands", command(2s, status: 429))
+    wait(2s)
+    expect rig.status().int_at("busy") == 1
+  })
+}
+
 test "a command that waits too long in line is refused, and never sent" {
   with_server(() => {
     fix_depth(1)

@@ -1,6 +1,7 @@
 import server/scenarios { Peers, anonymous, wait }
 import ./rig {
   FakeDevice, burst, cancel_sweep, start_sweep, depth, patch_settings, start_at_depth, with_server,
+  command, send,
 }
 
 with scenarios, Peers = FakeDevice {}
@@ -52,6 +53,17 @@ test "the page shows the depth and the settings, and loads its script" {
     expect home.contains(`name="target_us" value="100000"`) and home.contains(`src="/live.js"`)
     expect anonymous().get("/panel").contains("<dt>Depth</dt><dd>7</dd>")
     expect anonymous().get("/live.js").contains("EventSource")
+  })
+}
+
+test "a watcher hears of a busy answer, and the page counts it" {
+  with_server(() => {
+    expect anonymous().get("/").contains("<dt>Busy answers</dt><dd>0</dd>")
+    watcher = anonymous().stream("/events")
+    _ = watcher.read_for(2s)
+    _ = send(command(1ms, status: 429))
+    expect not watcher.read_for(2s).is_empty()
+    expect anonymous().get("/panel").contains("<dt>Busy answers</dt><dd>1</dd>")
   })
 }
 

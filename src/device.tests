@@ -31,6 +31,12 @@ test "half of a read's data is never passed off as all of it" {
   expect reply(result) fails error.Error { status: 502, .. }
 }
 
+test "a 429 is a busy answer even if its body is cut short" {
+  (_, result) = exchange("HTTP/1.1 429 X\r\ncontent-length: 8\r\n\r\nhalf")
+  expect is_busy(result)
+  expect reply(result) fails error.Error { status: 502, .. }
+}
+
 test "a device's error page is passed on as plain bytes" {
   (_, result) =
     exchange("HTTP/1.1 500 X\r\ncontent-type: text/html\r\ncontent-length: 3\r\n\r\n<p>")

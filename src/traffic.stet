@@ -39,6 +39,7 @@ pub locked port Traffic = LiveTraffic {
 pub type LiveTraffic {
   gate: Gate,
   last_ticket: Ticket = 0,
+  busy_answers: Int = 0,
   uncollected: List<Sample> = [],
   uncollected_swept: List<Sample> = [],
   recent: Summary = Summary {},
@@ -106,6 +107,7 @@ pub data Status {
   in_flight: Size,
   waiting: Size,
   received: Int,       // How many commands have come since the server started.
+  busy: Int,           // How many of them the device has answered with 429.
   recent: Summary,     // The sliding window.
   settings: Settings,  // Those in force.
   sweep: Int?,         // The id of the one that's running.
@@ -153,7 +155,14 @@ fn LiveTraffic.count_sent(edit self) {
 }
 
 // The clock is read under the lock, so the samples are in order.
-fn LiveTraffic.record(edit self, ticket: Ticket, op: Op, latency_us: Int, succeeded: Bool) {
+fn LiveTraffic.record(
+  edit self,
+  ticket: Ticket,
+  op: Op,
+  latency_us: Int,
+  succeeded: Bool,
+  is_busy: Bool,
+) {
   claim if (succeeded or latency_us > @gate.settings.target_us)
       and @tally is none
       and not @stragglers.has(ticket) {
@@ -168,6 +177,7 @@ fn LiveTraffic.record(edit self, ticket: Ticket, op: Op, latency_us: Int, succee
     @tally is some(tally) and tally.completed == before.completed + if succeeded { 1 } else { 0 }
   }
 
+  if is_busy { @busy_answers += 1 }
   if succeeded and edit @tally is some(tally) { tally.count_completed() }
   if not @gate.settings.is_sample(latency_us, succeeded) { return }
   if edit @tally is some(tally) { tally.add_sample(op, latency_us) }
@@ -266,6 +276,7 @@ fn LiveTraffic.status(self, sweep: Int?) -> Status {
     in_flight: @gate.in_flight.size,
     waiting: @gate.waiting.size,
     received: @last_ticket,
+    busy: @busy_answers,
     recent: @recent,
     settings: @gate.settings,
     sweep,
