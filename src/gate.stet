@@ -16,7 +16,13 @@ pub type Ticket = Int
 
 pub type Reason = window(Summary) | new_settings | end_of_sweep
 
-pub data Plan { depth: Depth, settings: Settings, reason: Reason, due: MonotonicTime }
+pub data Plan {
+  depth: Depth,
+  settings: Settings,
+  reason: Reason,
+  due: MonotonicTime,
+  is_for_busy: Bool = false,  // A busy answer caused its cut, or prevented a rise.
+}
 
 // The window that called for the plan, if one did.
 pub fn Plan.window(self) -> Summary? {
@@ -26,12 +32,16 @@ pub fn Plan.window(self) -> Summary? {
 // A sweep holds every new command back, except while one of its steps is sending.
 pub type Mode = tuning | holding | stepping
 
+// When some busy answers came. The first and the last may fall on either side of a window's end.
+pub data Spell { first: MonotonicTime, last: MonotonicTime }
+
 pub type Gate {
   pub readonly settings: Settings,
   pub readonly depth: Depth,
   pub readonly tuned_depth: Depth,  // Where tuning left the depth, which a sweep doesn't change.
   pub readonly mode: Mode = :tuning,
   pub readonly window_start: MonotonicTime,
+  pub readonly busy: Spell? = none,  // It's none until this window has had a busy answer.
   pub readonly plan: Plan? = none,
   pub readonly in_flight: Set<Ticket> = Set(),
   pub readonly waiting: Deque<Ticket> = Deque(),
@@ -128,6 +138,15 @@ pub fn Gate.leave(edit self, ticket: Ticket) -> List<Ticket> {
   admit(edit @in_flight, edit @waiting, limit(@depth, @plan, @mode))
 }
 
+pub fn Gate.note_busy(edit self, now: MonotonicTime) {
+  spell = @busy else Spell { first: now, last: now }
+  @busy = Spell { first: min(spell.first, now), last: max(spell.last, now) }
+}
+
+fn Gate.was_busy_by(self, now: MonotonicTime) -> Bool {
+  @busy is some(spell) and spell.first <= now
+}
+
 // Returns how long this window has still to run, or none if a plan or a sweep has ended it.
 pub fn Gate.window_left(self, now: MonotonicTime) -> Duration? {
   if @plan is none and @mode == :tuning {
@@ -150,8 +169,10 @@ pub fn Gate.end_window(edit self, now: MonotonicTime, window: Summary) {
   }
 
   if @window_left(now) != 0s { return }
-  depth = @settings.next_depth(@depth, window.p99_us)
-  @plan = Plan { depth, settings: @settings, reason: :window(window), due: now }
+  by_p99 = @settings.next_depth(@depth, window.p99_us)
+  is_for_busy = @was_busy_by(now) and (@depth > @settings.floor or by_p99 > @depth)
+  depth = if is_for_busy { @settings.cut(@depth) } else { by_p99 }
+  @plan = Plan { depth, settings: @settings, reason: :window(window), due: now, is_for_busy }
 }
 
 // The settings that will be in force once any plan has been carried out.
@@ -225,6 +246,7 @@ pub fn Gate.settle(edit self, now: MonotonicTime) -> List<Ticket> {
   // meet, so that no sample is missed.
   starts_afresh = plan.depth < @depth or plan.window() is none
   @window_start = if starts_afresh { now } else { plan.due }
+  if starts_afresh or (@busy is some(spell) and spell.last < plan.due) { @busy = none }
   @depth = plan.depth
   @tuned_depth = plan.depth
   @settings = plan.settings

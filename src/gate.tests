@@ -105,6 +105,48 @@ test "newer settings replace those that are waiting, but not a cut" {
   expect gate.configure(Settings { ..usual, ceiling: 9 }) == [] and gate.plan?.depth == 1
 }
 
+test "a window with a busy answer ends in a cut, whatever its p99" {
+  var gate = busy_gate(depth: 7, commands: 0)
+  gate.note_busy(at(500ms))
+  gate.end_window(at(1s), each(fast, slow, Summary { samples: 1, p99_us: 1000 }, Summary {}))
+  expect gate.plan?.depth == 3 and gate.plan?.is_for_busy == true
+}
+
+test "at the floor, a busy answer is only blamed for a rise that it prevented" {
+  (window, ceiling, is_blamed) =
+    each((fast, 2, true), (fast, 1, false), (slow, 2, false), (Summary {}, 2, false))
+  var gate = Gate(Settings { ..usual, ceiling }, 1, at(0s))
+  gate.note_busy(at(500ms))
+  expect gate.window_left(at(500ms)) == 500ms
+  gate.end_window(at(1s), window)
+  expect gate.plan?.depth == 1 and gate.plan?.is_for_busy == is_blamed
+}
+
+test "a busy answer that comes while a window is being judged belongs to the next" {
+  was_busy_before = each(false, true)
+  is_planned_first = each(false, true)
+  var gate = busy_gate(depth: 1, commands: 0)
+  if was_busy_before { gate.note_busy(at(500ms)) }
+  if is_planned_first { gate.end_window(at(1s), fast) }
+  gate.note_busy(at(1.1s))
+  gate.end_window(at(1s), fast)
+  _ = gate.settle(at(1.2s))
+  expect gate.depth == if was_busy_before { 1 } else { 2 }
+
+  gate.end_window(at(2s), fast)
+  expect gate.plan?.depth == 1 and gate.plan?.is_for_busy == true
+}
+
+test "a busy answer that comes while a cut waits doesn't call for another" {
+  var gate = busy_gate(depth: 4, commands: 3)
+  gate.end_window(at(1s), slow)
+  gate.note_busy(at(1.5s))
+  _ = gate.leave(1)
+  _ = gate.settle(at(1.5s))
+  gate.end_window(at(2.5s), fast)
+  expect gate.depth == 2 and gate.plan?.depth == 3
+}
+
 // A gate that tuning left at a depth of 3, in a step that commands 1 to 9 have arrived at.
 fn stepping_gate(depth: Depth) -> Gate {
   var gate = busy_gate(depth: 3, commands: 0)

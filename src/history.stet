@@ -7,7 +7,7 @@ import server/verbs { Verbs }
 import ./state { database, Entry, State }
 import ./tuning { Depth }
 
-// Over a day of busy windows, at the usual length of a second.
+// Over a day of windows, at the usual length of a second.
 const max_entries = 100_000
 
 pub fn add_routes(edit router: http.Router<()>) { router.read("GET /history", list) }

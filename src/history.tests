@@ -38,7 +38,7 @@ test "an entry can't be rewritten" {
   expect tx.broken_rule is not none
 }
 
-test "history has the settings and the busy windows, newest first, in pages" {
+test "history has the settings and the windows with samples, newest first, in pages" {
   with_server(() => {
     start_at_depth(7)
     run_window(10ms)
@@ -64,6 +64,19 @@ test "after a power loss, tuning goes on from the depth that it had reached" {
     power_loss()
     start([])
     expect depth() == 8
+  })
+}
+
+// Written before entries had `busy`, by a run that set the floor to 4 and had one fast window.
+const old_data = embed "../test/old_data/"
+
+test "entries from before busy answers still open, and aren't busy" {
+  paths = old_data.map(((name, _)) => "data/{name}")
+  with_server(files: List.filled_by(paths.size, at => (paths[at][..], old_data[at].1)), () => {
+    saved = anonymous().get("/history")
+    expect depth() == 5 and saved.int_at("entries.size") == 2
+    expect saved.int_at("entries.0.window.p99_us") == 1103
+    expect saved.json_at("entries.0.busy") == "false" and saved.json_at("entries.1.busy") == "false"
   })
 }
 

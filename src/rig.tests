@@ -38,8 +38,13 @@ pub fn FakeDevice.count_afresh(edit self) {
   @most_at_once = @busy_until.count(end => end > now)
 }
 
-pub fn with_server(scene: fn()) {
-  scenarios.run(main.main, settings: ["DEVICE_URL={peer_address("device")}/nvme0"], scene)
+pub fn with_server(files: [(Str, [u8])] = [], scene: fn()) {
+  scenarios.run(
+    main.main,
+    settings: ["DEVICE_URL={peer_address("device")}/nvme0"],
+    files: files,
+    scene,
+  )
 }
 
 pub fn command(delay: Duration, status: Int = 200, lba: Int = 0) -> Text {

@@ -6,13 +6,14 @@ import ./latencies { Summary }
 import ./sweep { Sweep }
 import ./tuning { Depth, Settings }
 
-// The end of a window that had samples, or new settings coming into force.
+// The end of a window that had samples or made a cut, or new settings coming into force.
 pub data Entry {
   at: Moment,
   depth_before: Depth,
   depth: Depth,
   target_us: Int,
-  window: Summary?,  // It's none for new settings.
+  window: Summary?,    // It's none for new settings.
+  busy: Bool = false,  // A busy answer caused the cut, or prevented a rise.
 }
 
 pub Entry is Json { writes_null = true }

@@ -198,6 +198,44 @@ test "a failure counts in its step, and is a sample only if it's slow" {
   })
 }
 
+test "a busy answer in a step is one of its failures, and cuts nothing" {
+  with_server(() => {
+    start_at_depth(20)
+    expect patch_settings(`{"window_ms":60000}`).status() == 200
+    wait(1s)  // The entry for that is saved after the reply.
+    before = history()
+    expect start_sweep(`{"depths":[1,2],"step_ms":500}`).status() == 201
+    _ = send(command(1ms))
+    _ = send(command(1ms, status: 429))
+    wait(70s)
+    expect steps().map(step => (step.completed, step.failed)) == [(1, 1), (0, 0)]
+    expect depth() == 20 and history() == before and status().int_at("busy") == 1
+  })
+}
+
+test "a busy answer that comes as a sweep begins, or that outlasts one, cuts nothing" {
+  is_swept = each(false, true)
+  with_server(() => {
+    start_at_depth(8)
+    before = history()
+    if is_swept { expect start_sweep(`{"depths":[4]}`).status() == 201 }
+    _ = tasks.all(
+      () => send(command(500ms, status: 429)),
+      () => {
+        wait(100ms)
+        if is_swept {
+          expect cancel_sweep(1).status() == 200
+        } else {
+          expect start_sweep(`{"depths":[4]}`).status() == 201
+        }
+      },
+    )
+
+    wait(5s)
+    expect depth() == 8 and history() == before and status().int_at("busy") == 1
+  })
+}
+
 test "a command that's held back keeps its time limit, and isn't counted if it's never sent" {
   with_server(() => {
     expect start_sweep(`{"depths":[1,2],"step_ms":25000}`).status() == 201

@@ -177,13 +177,14 @@ fn LiveTraffic.record(
     @tally is some(tally) and tally.completed == before.completed + if succeeded { 1 } else { 0 }
   }
 
+  is_swept = @tally is not none or @stragglers.has(ticket)
   if is_busy { @busy_answers += 1 }
+  if is_busy and not is_swept { @gate.note_busy(Clock.monotonic()) }
   if succeeded and edit @tally is some(tally) { tally.count_completed() }
   if not @gate.settings.is_sample(latency_us, succeeded) { return }
   if edit @tally is some(tally) { tally.add_sample(op, latency_us) }
 
   sample = Sample { finished: Clock.monotonic(), latency_us }
-  is_swept = @tally is not none or @stragglers.has(ticket)
   if is_swept { @uncollected_swept.push(sample) } else { @uncollected.push(sample) }
 }
 

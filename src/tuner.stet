@@ -86,7 +86,7 @@ fn tune(edit latencies: Latencies, edit swept: Latencies, record: fn(Entry)) {
 
   if Traffic.settle() is some(move) {
     log(move)
-    is_idle = move.plan.window()?.samples == 0
+    is_idle = move.plan.window()?.samples == 0 and not move.plan.is_for_busy
     if not is_idle and move.plan.reason != :end_of_sweep { record(entry_for(move)) }
   }
 
@@ -111,19 +111,19 @@ fn entry_for(move: Move) -> Entry {
     depth: move.plan.depth,
     target_us: move.plan.settings.target_us,
     window: move.plan.window(),
+    busy: move.plan.is_for_busy,
   }
 }
 
 fn log(move: Move) {
   if move.plan.depth == move.depth_before { return }
   depths: List<(LogLine, Int)> = [("from", move.depth_before), ("to", move.plan.depth)]
-  if move.plan.window() is some(Summary { samples, p99_us: some(p99_us) }) {
-    target_us = move.plan.settings.target_us
-    reasons: List<(LogLine, Int)> = [
-      ("p99_us", p99_us),
-      ("target_us", target_us),
-      ("samples", samples),
-    ]
+  if move.plan.window() is some(window) {
+    var reasons = List<(LogLine, Int)>()
+    if window.p99_us is some(p99_us) { reasons.push(("p99_us", p99_us)) }
+    reasons.push(("target_us", move.plan.settings.target_us))
+    reasons.push(("samples", window.samples))
+    if move.plan.is_for_busy { reasons.push(("busy", 1)) }
     logging.log(:info, "depth changed", numbers: depths + reasons)
   } else if move.depth_before != move.tuned_before {
     logging.log(:info, "depth returned after a sweep", numbers: depths)

@@ -1,5 +1,5 @@
 import tasks
-import server/scenarios { Peers, anonymous, checkpoint, set_peer, wait }
+import server/scenarios { Peers, Reply, anonymous, checkpoint, set_peer, wait }
 import ./rig {
   FakeDevice, burst, command, depth, patch_settings, send, start_at_depth, status, with_server,
 }
@@ -178,5 +178,44 @@ test "a ceiling that's taken back while it waits never comes into force" {
     )
 
     expect depth() == 4
+  })
+}
+
+fn newest_entry() -> Reply { anonymous().get("/history?limit=1") }
+
+fn send_busy() { expect send(command(1ms, status: 429)).status() == 429 }
+
+test "at the floor, a busy answer holds the depth for its own window" {
+  with_server(() => {
+    expect patch_settings(`{"floor":4,"window_ms":2000}`).status() == 200
+    since = checkpoint()
+    for count in 0..50 {
+      if count == 25 { send_busy() }
+      _ = send(command(1ms))
+    }
+
+    wait(2s)
+    held = newest_entry()
+    expect held.int_at("entries.0.window.samples") == 50 and held.int_at("entries.0.depth") == 4
+    expect held.json_at("entries.0.busy") == "true"
+
+    for _ in 0..50 { _ = send(command(1ms)) }
+    wait(2s)
+    raised = newest_entry()
+    expect raised.int_at("entries.0.depth") == 5 and raised.json_at("entries.0.busy") == "false"
+    expect since.log_lines().all(line => not line.contains("busy"))
+  })
+}
+
+test "a cut for a busy answer is logged and saved, though its window had no samples" {
+  with_server(() => {
+    start_at_depth(20)
+    since = checkpoint()
+    send_busy()
+    wait(5s)
+    expect depth() == 10
+    expect since.was_logged("depth changed from=20 to=10 target_us=100000 samples=0 busy=1")
+    expect newest_entry().json_at("entries.0.window") == `{"samples":0,"p99_us":null}`
+    expect newest_entry().json_at("entries.0.busy") == "true"
   })
 }

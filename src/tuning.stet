@@ -52,6 +52,10 @@ pub fn Settings.next_depth(self, depth: Depth, p99_us: Int?) -> Depth {
   p99 = p99_us else return depth
   if p99 < @target_us { return min(depth + 1, @ceiling) }
   if p99 == @target_us { return depth }
+  @cut(depth)
+}
+
+pub fn Settings.cut(self, depth: Depth) -> Depth {
   max((@cut_factor * depth).to_int(:down), @floor)
 }
 

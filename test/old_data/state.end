@@ -1,0 +1,2 @@
+
+3667901649 2146 7 2 1916
