@@ -5,6 +5,9 @@
 // `configure` makes a plan, which holds new commands back at once if it's for a lower depth.
 // `settle` carries it out when the commands in flight fit.
 //
+// A busy answer can't wait for its window's p99 to be worked out, so `note_busy` plans the cut
+// itself, and `end_window` then adds the p99.
+//
 // A sweep calls `hold` and `start_step` in turn, and then `resume`, which plans the way back.
 must only panic explicitly
 
@@ -14,7 +17,7 @@ import ./tuning { Depth, Settings }
 // Stands for one command, from when it arrives until it has been answered or given up.
 pub type Ticket = Int
 
-pub type Reason = window(Summary) | new_settings | end_of_sweep
+pub type Reason = window(Summary) | busy | new_settings | end_of_sweep
 
 pub data Plan {
   depth: Depth,
@@ -29,6 +32,9 @@ pub fn Plan.window(self) -> Summary? {
   if @reason is :window(window) { window } else { none }
 }
 
+// Whether a window called for the plan, even one whose p99 isn't known yet.
+pub fn Plan.ends_window(self) -> Bool { @reason is :window(_) | :busy }
+
 // A sweep holds every new command back, except while one of its steps is sending.
 pub type Mode = tuning | holding | stepping
 
@@ -42,6 +48,7 @@ pub type Gate {
   pub readonly mode: Mode = :tuning,
   pub readonly window_start: MonotonicTime,
   pub readonly busy: Spell? = none,  // It's none until this window has had a busy answer.
+  pub readonly last_cut: MonotonicTime? = none,  // When it landed.
   pub readonly plan: Plan? = none,
   pub readonly in_flight: Set<Ticket> = Set(),
   pub readonly waiting: Deque<Ticket> = Deque(),
@@ -138,25 +145,41 @@ pub fn Gate.leave(edit self, ticket: Ticket) -> List<Ticket> {
   admit(edit @in_flight, edit @waiting, limit(@depth, @plan, @mode))
 }
 
+// Plans a cut at once if one is due. Otherwise `end_window` takes the answer into account.
 pub fn Gate.note_busy(edit self, now: MonotonicTime) {
   spell = @busy else Spell { first: now, last: now }
   @busy = Spell { first: min(spell.first, now), last: max(spell.last, now) }
-}
-
-fn Gate.was_busy_by(self, now: MonotonicTime) -> Bool {
-  @busy is some(spell) and spell.first <= now
-}
-
-// Returns how long this window has still to run, or none if a plan or a sweep has ended it.
-pub fn Gate.window_left(self, now: MonotonicTime) -> Duration? {
-  if @plan is none and @mode == :tuning {
-    max(@settings.window() - (now - @window_start), 0s)
-  } else {
-    none
+  if @plan is none and @depth > @settings.floor and @window_left(now) == 0s {
+    // A window leaves out the instant that it ends at, and this answer may be one of its samples.
+    due = now + 1us
+    depth = @settings.cut(@depth)
+    @plan = Plan { depth, settings: @settings, reason: :busy, due, is_for_busy: true }
   }
 }
 
-// Plans the next depth, unless it's too early, a sweep is running or there's a plan already.
+fn Gate.was_busy_by(self, now: MonotonicTime) -> Bool {
+  @busy is some(spell) and max(spell.first, @window_start) <= now
+}
+
+// Returns how long it is until this window can be judged, or none if it has been, or was dropped.
+pub fn Gate.window_left(self, now: MonotonicTime) -> Duration? {
+  if @plan is some(plan) {
+    return if plan.reason == :busy { max(plan.due - now, 0s) } else { none }
+  }
+
+  if @mode != :tuning { return none }
+
+  // A busy answer ends the window as soon as there's a cut to make, and the last is a window old.
+  since = if @was_busy_by(now) and @depth > @settings.floor {
+    @last_cut else return 0s
+  } else {
+    @window_start
+  }
+
+  max(@settings.window() - (now - since), 0s)
+}
+
+// Plans the next depth, unless it's too early, or the window has been judged or dropped.
 pub fn Gate.end_window(edit self, now: MonotonicTime, window: Summary) {
   claim went_in_order([], old self, self)
   claim if old @plan is none and @mode == :tuning and now - @window_start >= @settings.window() {
@@ -181,7 +204,7 @@ pub fn Gate.planned_settings(self) -> Settings { @plan?.settings else @settings 
 // Whether `configure` would make a plan. It replaces a plan for other settings, but a window's plan
 // has to be carried out first, and a sweep's step has to stop sending.
 pub fn Gate.would_adopt(self, settings: Settings) -> Bool {
-  @mode != :stepping and @plan?.window() is none and settings != @planned_settings()
+  @mode != :stepping and @plan?.ends_window() != true and settings != @planned_settings()
 }
 
 // Returns any commands that only the replaced plan was holding back.
@@ -207,7 +230,7 @@ pub fn Gate.configure(edit self, settings: Settings) -> List<Ticket> {
 }
 
 pub fn Gate.can_settle(self, now: MonotonicTime) -> Bool {
-  @plan is some(plan) and @in_flight.size <= plan.depth and now >= plan.due
+  @plan is some(plan) and plan.reason != :busy and @in_flight.size <= plan.depth and now >= plan.due
 }
 
 // Carries out the plan if it can, and starts the next window. Returns the commands that then go.
@@ -247,6 +270,7 @@ pub fn Gate.settle(edit self, now: MonotonicTime) -> List<Ticket> {
   starts_afresh = plan.depth < @depth or plan.window() is none
   @window_start = if starts_afresh { now } else { plan.due }
   if starts_afresh or (@busy is some(spell) and spell.last < plan.due) { @busy = none }
+  if plan.ends_window() and plan.depth < @depth { @last_cut = now }
   @depth = plan.depth
   @tuned_depth = plan.depth
   @settings = plan.settings

@@ -147,6 +147,50 @@ test "a busy answer that comes while a cut waits doesn't call for another" {
   expect gate.depth == 2 and gate.plan?.depth == 3
 }
 
+test "a busy answer holds commands back at once, and its cut lands once its window is judged" {
+  var gate = busy_gate(depth: 4, commands: 6)
+  gate.note_busy(at(1ms))
+  expect gate.leave(1) == [] and gate.leave(2) == [] and gate.leave(3) == [5]
+  expect gate.settle(at(2ms)) == [] and gate.depth == 4
+
+  gate.end_window(at(1ms), fast)  // That summary is too early to have all of the window's samples.
+  expect gate.plan?.reason == :busy
+  gate.end_window(at(2ms), fast)
+  expect gate.plan?.window() == fast and gate.plan?.is_for_busy == true
+  _ = gate.settle(at(3ms))
+  expect gate.depth == 2 and gate.window_start == at(3ms) and gate.busy is none
+}
+
+test "neither new settings nor a sweep displace a busy answer's cut" {
+  var gate = busy_gate(depth: 8, commands: 0)
+  gate.note_busy(at(1ms))
+  if each(false, true) { gate.hold() }
+  _ = gate.configure(Settings { ..usual, ceiling: 9 })
+  expect not gate.can_start_step(1)
+  gate.end_window(at(2ms), fast)
+  _ = gate.settle(at(2ms))
+  expect gate.depth == 4 and gate.settings == usual
+}
+
+test "a busy answer waits until the last cut is a window old, whatever comes between" {
+  var gate = busy_gate(depth: 16, commands: 0)
+  if each(false, true) { gate.note_busy(at(900ms)) }
+  gate.end_window(at(1s), slow)
+  _ = gate.settle(at(1.5s))
+
+  if each(false, true) { _ = gate.configure(Settings { ..usual, ceiling: 63 }) }
+  if each(false, true) { gate.hold() }
+  _ = gate.resume()
+  _ = gate.settle(at(1.7s))
+
+  gate.note_busy(at(2s))
+  gate.end_window(at(2.499s), fast)
+  expect gate.plan is none and gate.window_left(at(2s)) == 500ms
+  gate.end_window(at(2.5s), fast)
+  _ = gate.settle(at(2.5s))
+  expect gate.depth == 4
+}
+
 // A gate that tuning left at a depth of 3, in a step that commands 1 to 9 have arrived at.
 fn stepping_gate(depth: Depth) -> Gate {
   var gate = busy_gate(depth: 3, commands: 0)

@@ -123,7 +123,8 @@ const admitted = tasks.Notify.new()
 // It's woken each time that a plan is carried out, or a sweep ends.
 pub const settled = tasks.Notify.new()
 
-// Wake this when `has_work` may have become true, or a sweep has begun, ended or can go on.
+// Wake this when `has_work` may have become true, a window has been shortened, or a sweep has
+// begun, ended or can go on.
 pub const work_added = tasks.Notify.new()
 
 pub fn LiveTraffic.new(take gate: Gate, last_sweep: Int) -> LiveTraffic {
@@ -177,14 +178,15 @@ fn LiveTraffic.record(
     @tally is some(tally) and tally.completed == before.completed + if succeeded { 1 } else { 0 }
   }
 
+  finished = Clock.monotonic()
   is_swept = @tally is not none or @stragglers.has(ticket)
   if is_busy { @busy_answers += 1 }
-  if is_busy and not is_swept { @gate.note_busy(Clock.monotonic()) }
+  if is_busy and not is_swept { note_busy(edit @gate, finished) }
   if succeeded and edit @tally is some(tally) { tally.count_completed() }
   if not @gate.settings.is_sample(latency_us, succeeded) { return }
   if edit @tally is some(tally) { tally.add_sample(op, latency_us) }
 
-  sample = Sample { finished: Clock.monotonic(), latency_us }
+  sample = Sample { finished, latency_us }
   if is_swept { @uncollected_swept.push(sample) } else { @uncollected.push(sample) }
 }
 
@@ -368,6 +370,13 @@ fn LiveTraffic.is_paused_for(self, id: Int) -> Bool { @gate.mode != :tuning and 
 // Commands check a step's time themselves, so that none goes late because a timer was.
 fn hold_if_due(edit gate: Gate, tally: Tally?) {
   if tally is some(step) and step.time_left(Clock.monotonic()) is none { gate.hold() }
+}
+
+// The tuner is woken only by a busy answer that moves the window's end, however many others come.
+fn note_busy(edit gate: Gate, now: MonotonicTime) {
+  left = gate.window_left(now)
+  gate.note_busy(now)
+  if gate.window_left(now) != left { work_added.wake_all() }
 }
 
 fn wake(tickets: [Ticket]) {

@@ -42,9 +42,18 @@ fn keep_tuning(record: fn(Entry)) {
   var latencies = Latencies(), swept = Latencies()
   while not tasks.is_canceled() {
     tune(edit latencies, edit swept, record)
-    pause = min(Traffic.window_left(Clock.monotonic()) else refresh_interval, refresh_interval)
-    _ = traffic.work_added.wait_until(pause, () => Traffic.has_work(database.state().settings))
+    now = Clock.monotonic()
+    pause = min(Traffic.window_left(now) else refresh_interval, refresh_interval)
+    _ = traffic.work_added.wait_until(pause, () => {
+      Traffic.has_work(database.state().settings) or window_ends_before(now + pause)
+    })
   }
+}
+
+// A busy answer can shorten the window while the tuner sleeps.
+fn window_ends_before(time: MonotonicTime) -> Bool {
+  now = Clock.monotonic()
+  Traffic.window_left(now) is some(left) and left < time - now
 }
 
 // `swept` has a sweep's samples, which are only for the sliding p99.

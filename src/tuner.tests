@@ -1,5 +1,5 @@
 import tasks
-import server/scenarios { Peers, Reply, anonymous, checkpoint, set_peer, wait }
+import server/scenarios { Peers, Reply, anonymous, checkpoint, send_sigterm, set_peer, start, wait }
 import ./rig {
   FakeDevice, burst, command, depth, patch_settings, send, start_at_depth, status, with_server,
 }
@@ -217,5 +217,113 @@ test "a cut for a busy answer is logged and saved, though its window had no samp
     expect since.was_logged("depth changed from=20 to=10 target_us=100000 samples=0 busy=1")
     expect newest_entry().json_at("entries.0.window") == `{"samples":0,"p99_us":null}`
     expect newest_entry().json_at("entries.0.busy") == "true"
+  })
+}
+
+// Starts a window of a minute at a depth of 20.
+fn start_long_window() {
+  start_at_depth(20)
+  expect patch_settings(`{"window_ms":60000,"target_us":10000}`).status() == 200
+  wait(1s)
+}
+
+test "a busy answer reaches its client and cuts the depth at once, which outlasts a restart" {
+  with_server(() => {
+    start_long_window()
+    since = checkpoint()
+    Peers.answer = `{"error":"queue full"}`
+    reply = send(command(1ms, status: 429, lba: 1))
+    expect reply.status() == 429 and reply.body == `{"error":"queue full"}`
+    wait(50ms)
+    expect depth() == 10 and status().int_at("busy") == 1 and Peers.received.size == 1
+    expect since.log_lines().any(line => line.contains("from=20 to=10") and line.contains("busy"))
+    expect anonymous().get("/").contains("<dt>Busy answers</dt><dd>1</dd>")
+    entry = newest_entry()
+    expect entry.int_at("entries.0.depth_before") == 20 and entry.int_at("entries.0.depth") == 10
+    expect entry.json_at("entries.0.busy") == "true"
+
+    send_sigterm()
+    start([])
+    expect depth() == 10 and status().int_at("busy") == 0 and newest_entry().body == entry.body
+  })
+}
+
+test "a busy answer cuts by the factor, rounding down, as far as the floor" {
+  (change, expected) = each((`{"cut_factor":0.29}`, 5), (`{"floor":16}`, 16))
+  with_server(() => {
+    start_long_window()
+    expect patch_settings(change).status() == 200
+    send_busy()
+    wait(50ms)
+    expect depth() == expected
+  })
+}
+
+test "other failures aren't busy answers" {
+  with_server(() => {
+    start_long_window()
+    before = newest_entry().body
+    for failure in [500, 503] { _ = send(command(1ms, status: failure)) }
+    set_peer("device", :down)
+    _ = send(command(1ms))
+    wait(61s)
+    expect depth() == 20 and newest_entry().body == before and status().int_at("busy") == 0
+  })
+}
+
+test "a slow busy answer is a sample of the window that it ends, and makes one cut" {
+  with_server(() => {
+    start_long_window()
+    _ = burst(3, 1ms)
+    _ = send(command(200ms, status: 429))
+    wait(130s)
+    expect depth() == 10 and newest_entry().int_at("entries.0.window.samples") == 4
+    expect newest_entry().int_at("entries.0.window.p99_us") >= 200_000
+  })
+}
+
+test "the place that a busy answer frees isn't given to the next in line" {
+  with_server(() => {
+    start_at_depth(4)
+    _ = tasks.all(
+      () => send(command(300ms, status: 429)),
+      () => {
+        wait(100ms)
+        burst(5, 2s)
+      },
+      () => {
+        wait(500ms)
+        expect Peers.received.size == 4 and status().int_at("next_depth") == 2
+      },
+    )
+  })
+}
+
+test "many busy answers at once make one cut in a window" {
+  with_server(() => {
+    start_long_window()
+    _ = simulate(only: [], () => tasks.map_index(6, _ => send_busy()))
+    wait(1s)
+    send_busy()
+    wait(50s)
+    expect depth() == 10 and status().int_at("busy") == 7
+    wait(10s)
+    expect depth() == 5 and newest_entry().json_at("entries.0.busy") == "true"
+    wait(130s)
+    expect depth() == 5
+  })
+}
+
+test "new settings neither hasten a second cut nor put it off" {
+  with_server(() => {
+    start_at_depth(20)
+    send_busy()
+    wait(800ms)
+    expect patch_settings(`{"ceiling":63}`).status() == 200
+    send_busy()
+    wait(100ms)
+    expect depth() == 10
+    wait(120ms)
+    expect depth() == 5
   })
 }
