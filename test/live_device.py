@@ -15,6 +15,7 @@ PORT = int(os.environ["PORT"])
 KNEE = 6  # The device is quick with this many commands at once, and slow with more.
 CEILING = 12
 MAX_COMMAND = 2_000_000
+QUEUE_FULL = b'{"error":"queue full"}'
 
 
 class Device(http.server.BaseHTTPRequestHandler):
@@ -24,6 +25,8 @@ class Device(http.server.BaseHTTPRequestHandler):
     busy = 0
     most_busy = 0
     answers_unread = False
+    capacity = None  # With this, it refuses a command at once while it has that many.
+    refusals = 0
 
     def do_POST(self):
         if Device.answers_unread:
@@ -34,13 +37,21 @@ class Device(http.server.BaseHTTPRequestHandler):
 
         body = self.rfile.read(int(self.headers["content-length"]))
         with Device.lock:
-            Device.busy += 1
+            is_full = Device.busy == Device.capacity
+            Device.refusals += is_full
+            Device.busy += not is_full
             Device.most_busy = max(Device.most_busy, Device.busy)
-            is_overloaded = Device.busy > KNEE
+            is_overloaded = Device.capacity is None and Device.busy > KNEE
+        if is_full:
+            return self.answer(429, QUEUE_FULL)
+
         time.sleep(0.3 if is_overloaded else 0.01)
         with Device.lock:
             Device.busy -= 1
-        self.send_response(200)
+        self.answer(200, body)
+
+    def answer(self, status, body):
+        self.send_response(status)
         self.send_header("content-type", "application/json")
         self.send_header("content-length", str(len(body)))
         self.end_headers()
@@ -154,6 +165,45 @@ def test_largest_commands():
             assert reply == (200, command), reply[0]
     assert call("POST", "/commands", command + b" ")[0] == 413
 
+    Device.capacity = 0
+    assert call("POST", "/commands", command) == (429, QUEUE_FULL)
+    Device.capacity = None
+
+
+def count_refusals(stop):
+    refusals = 0
+    while not stop.is_set():
+        reply = call("POST", "/commands", '{"op":"read"}')
+        assert reply in [(200, b'{"op":"read"}'), (429, QUEUE_FULL)], reply
+        refusals += reply[0] == 429
+    return refusals
+
+
+def test_device_that_answers_busy():
+    settings = {"target_us": 10_000_000, "floor": 32, "ceiling": 64, "window_ms": 200}
+    assert call("PATCH", "/settings", json.dumps(settings))[0] == 200
+    assert call("PATCH", "/settings", '{"floor":1}')[0] == 200
+    time.sleep(1)  # Any earlier window has to be saved.
+    earlier_windows, earlier_refusals = len(windows()), Device.refusals
+    Device.capacity = 8
+    stop = threading.Event()
+    deadline = time.monotonic() + 40
+    with ThreadPoolExecutor(32) as pool:
+        clients = [pool.submit(count_refusals, stop) for _ in range(32)]
+        try:
+            while sum(entry["busy"] for entry in windows()[earlier_windows:]) < 4:
+                assert time.monotonic() < deadline, windows()
+                time.sleep(0.05)
+        finally:
+            stop.set()
+        refusals = sum(client.result() for client in clients)
+    Device.capacity = None
+
+    assert get("/status")["busy"] == Device.refusals == earlier_refusals + refusals
+    for entry in windows()[earlier_windows:]:
+        before = entry["depth_before"]
+        assert entry["depth"] == (before // 2 if entry["busy"] else min(before + 1, 64)), entry
+
 
 def test_write_that_is_answered_unread():
     Device.answers_unread = True
@@ -176,6 +226,7 @@ def main():
         test_tuning()
         test_longest_sweep()
         test_largest_commands()
+        test_device_that_answers_busy()
         test_write_that_is_answered_unread()
     finally:
         proxy.terminate()
