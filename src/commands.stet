@@ -87,11 +87,12 @@ fn send_in_turn(op: Op, command: [u8]) -> web.SendResult {
       and any Traffic.arrive() returned place { Traffic.is_in_flight(place.ticket) returned true }
   }
 
-  claim before Traffic.record(ticket, recorded_op, _, is_success, _) {
+  claim before Traffic.record(ticket, recorded_op, _, is_success, is_busy) {
     recorded_op == op
       and (any Traffic.arrive() returned place { place.ticket == ticket })
       and last Device.send returned outcome
       and is_success == (outcome is :response(answer) and 200 <= answer.status <= 299)
+      and is_busy == device.is_busy(outcome)
   }
 
   place = Traffic.arrive()

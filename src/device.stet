@@ -44,7 +44,15 @@ pub fn Device.send(self, command: [u8]) -> web.SendResult {
 const json_type = "application/json"
 
 // Whether the device said that its queue is full, even if the rest of its answer was then lost.
-pub fn is_busy(outcome: web.SendResult) -> Bool { outcome.status() == 429 }
+pub fn is_busy(outcome: web.SendResult) -> Bool {
+  claim result == match outcome {
+    :response(answer) => answer.status == 429
+    :truncated(status, _) | :too_large(status, _) | :canceled(some(status)) => status == 429
+    else => false
+  }
+
+  outcome.status() == 429
+}
 
 // Turns the end of a call into the client's reply. After a 502 or a 504, the command may have run.
 pub fn reply(take outcome: web.SendResult) -> Response {

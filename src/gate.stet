@@ -57,7 +57,7 @@ pub type Gate {
   claim @settings.floor <= @depth <= @settings.ceiling
   claim @settings.floor <= @tuned_depth <= @settings.ceiling
   // No window runs or ends at a sweep's depth, and nothing moves the depth under a step.
-  claim if (@mode == :tuning and @plan is none) or @plan?.reason is some(:window(_)) {
+  claim if (@mode == :tuning and @plan is none) or @plan?.ends_window() == true {
     @depth == @tuned_depth
   }
   claim if @mode == :stepping { @plan is none }
@@ -83,33 +83,52 @@ pub type Gate {
   claim if @plan is some(plan) {
     plan.settings.allows(plan.depth) and plan.due >= @window_start
   }
-  // A window's plan comes after a whole window, and follows from its p99. New settings move the
-  // depth only as far as their nearer bound, and a sweep's end only puts it back.
+  // A window's plan comes after a whole window and follows from its p99, unless it's for a busy
+  // answer, and only a cut comes early. New settings move the depth only as far as their nearer
+  // bound, and a sweep's end only puts it back.
   claim if @plan is some(plan) {
-    if plan.reason is :window(window) {
+    if plan.is_for_busy {
+      plan.ends_window()
+        and plan.settings == @settings
+        and @was_busy_by(plan.due)
+        and plan.depth == @settings.cut(@depth)
+        and (plan.depth < @depth
+          or (plan.reason != :busy and plan.due - @window_start >= @settings.window()))
+    } else if plan.reason is :window(window) {
       plan.settings == @settings
         and plan.due - @window_start >= @settings.window()
         and plan.depth == @settings.next_depth(@depth, window.p99_us)
     } else {
       plan.depth == min(max(@tuned_depth, plan.settings.floor), plan.settings.ceiling)
-        and (plan.reason == :new_settings or plan.settings == @settings)
+        and (plan.reason == :new_settings
+          or (plan.reason == :end_of_sweep and plan.settings == @settings))
     }
   }
   // With the claim on `settle`, these keep any two cuts a whole window apart.
   claim every method { @window_start >= old @window_start }
+  claim if @last_cut is some(cut) {
+    cut <= @window_start
+      and if @plan is some(plan) and plan.ends_window() { plan.due - cut >= @settings.window() }
+  }
   claim every method except [settle] {
     @tuned_depth == old @tuned_depth
       and @settings == old @settings
       and @window_start == old @window_start
+      and @last_cut == old @last_cut
   }
   claim every method except [settle, start_step] { @depth == old @depth }
-  // Commands that come and go never make, change or drop a plan.
-  claim every method except [end_window, configure, settle, resume] { @plan == old @plan }
+  // Commands that come and go never make, change or drop a plan, except by a busy answer.
+  claim every method except [note_busy, end_window, configure, settle, resume] {
+    @plan == old @plan
+  }
+  // Nothing else makes a window busy, or makes it forget that it was.
+  claim every method except [note_busy, settle] { @busy == old @busy }
 
 // Starts as near to `depth` as the settings allow.
 pub fn Gate.new(settings: Settings, depth: Depth, now: MonotonicTime) -> Gate {
   claim result.depth == min(max(depth, settings.floor), settings.ceiling)
   claim result.settings == settings and result.window_start == now and result.plan is none
+  claim result.busy is none and result.last_cut is none
 
   nearest = settings.nearest_depth(depth)
   Gate { settings, depth: nearest, tuned_depth: nearest, window_start: now }
@@ -147,6 +166,20 @@ pub fn Gate.leave(edit self, ticket: Ticket) -> List<Ticket> {
 
 // Plans a cut at once if one is due. Otherwise `end_window` takes the answer into account.
 pub fn Gate.note_busy(edit self, now: MonotonicTime) {
+  claim went_in_order([], old self, self)
+  claim @busy
+    == if old @busy is some(before) {
+      Spell { first: min(before.first, now), last: max(before.last, now) }
+    } else {
+      Spell { first: now, last: now }
+    }
+
+  claim if old @plan is none and @mode == :tuning and @can_cut_at(now) {
+    @plan is some(plan) and plan.reason == :busy and plan.due == now + 1us
+  } else {
+    @plan == old @plan
+  }
+
   spell = @busy else Spell { first: now, last: now }
   @busy = Spell { first: min(spell.first, now), last: max(spell.last, now) }
   if @plan is none and @depth > @settings.floor and @window_left(now) == 0s {
@@ -155,6 +188,12 @@ pub fn Gate.note_busy(edit self, now: MonotonicTime) {
     depth = @settings.cut(@depth)
     @plan = Plan { depth, settings: @settings, reason: :busy, due, is_for_busy: true }
   }
+}
+
+spec fn Gate.can_cut_at(self, now: MonotonicTime) -> Bool {
+  @depth > @settings.floor
+    and now >= @window_start
+    and if @last_cut is some(cut) { now - cut >= @settings.window() }
 }
 
 fn Gate.was_busy_by(self, now: MonotonicTime) -> Bool {
@@ -182,13 +221,37 @@ pub fn Gate.window_left(self, now: MonotonicTime) -> Duration? {
 // Plans the next depth, unless it's too early, or the window has been judged or dropped.
 pub fn Gate.end_window(edit self, now: MonotonicTime, window: Summary) {
   claim went_in_order([], old self, self)
-  claim if old @plan is none and @mode == :tuning and now - @window_start >= @settings.window() {
+  spec was_busy = old @busy is some(spell) and spell.first <= now
+  spec is_over = if old @plan is some(waiting) {
+    waiting.reason == :busy and now >= waiting.due
+  } else {
+    old @mode == :tuning
+      and (now - old @window_start >= (old @settings).window()
+        or (was_busy and (old self).can_cut_at(now)))
+  }
+
+  claim if is_over {
     @plan is some(plan)
-      and plan.depth == @settings.next_depth(@depth, window.p99_us)
+      and plan.depth
+        == if was_busy {
+          @settings.cut(@depth)
+        } else {
+          @settings.next_depth(@depth, window.p99_us)
+        }
       and plan.reason == :window(window)
       and plan.due == now
   } else {
     @plan == old @plan
+  }
+
+  // A device that said it's full is never sent more.
+  claim if is_over and was_busy { @plan is some(plan) and plan.depth <= @depth }
+
+  // A busy answer is blamed for just the cuts that it called for, and the rises that it prevented.
+  claim if is_over and @plan is some(plan) {
+    plan.is_for_busy
+      == (was_busy
+        and (plan.depth < @depth or @settings.next_depth(@depth, window.p99_us) > @depth))
   }
 
   if @window_left(now) != 0s { return }
@@ -213,7 +276,7 @@ pub fn Gate.configure(edit self, settings: Settings) -> List<Ticket> {
 
   // It never displaces a window's plan, or starts the window again for the same settings.
   claim if @mode != :stepping
-      and (old @plan)?.window() is none
+      and (old @plan)?.ends_window() != true
       and settings != ((old @plan)?.settings else @settings) {
     @plan is some(plan)
       and plan.settings == settings
@@ -236,7 +299,10 @@ pub fn Gate.can_settle(self, now: MonotonicTime) -> Bool {
 // Carries out the plan if it can, and starts the next window. Returns the commands that then go.
 pub fn Gate.settle(edit self, now: MonotonicTime) -> List<Ticket> {
   claim went_in_order(result, old self, self)
-  claim if old @plan is some(plan) and old @in_flight.size <= plan.depth and now >= plan.due {
+  claim if old @plan is some(plan)
+      and plan.reason != :busy
+      and old @in_flight.size <= plan.depth
+      and now >= plan.due {
     @depth == plan.depth
       and @tuned_depth == plan.depth
       and @settings == plan.settings
@@ -252,9 +318,28 @@ pub fn Gate.settle(edit self, now: MonotonicTime) -> List<Ticket> {
     @window_start == if plan.window() is none or @depth < old @depth { now } else { plan.due }
   }
 
-  // A cut takes a whole window, and starts a new one.
+  // Nor is a busy answer missed between two windows that meet, or held against a later one.
+  claim if old @plan is some(plan) and @plan is none {
+    @busy
+      == if old @busy is some(spell)
+          and spell.last >= plan.due
+          and plan.window() is not none
+          and @depth >= old @depth {
+            old @busy
+          } else {
+            none
+          }
+  }
+
+  // A cut comes a whole window after the last, and starts a new one. It takes a whole window too,
+  // unless there was a busy answer.
   claim if @tuned_depth < old @tuned_depth and @settings == old @settings {
-    now - old @window_start >= @settings.window() and @window_start == now
+    (if old @last_cut is some(cut) { now - cut >= @settings.window() })
+      and (now - old @window_start >= @settings.window() or old @busy is not none)
+      and @window_start == now
+      and @last_cut == now
+  } else {
+    @last_cut == old @last_cut
   }
 
   // Nor can new settings be used to cut sooner. They only lower a depth that's over their ceiling.

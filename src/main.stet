@@ -23,7 +23,7 @@ import ./traffic { LiveTraffic, Traffic }
 import ./tuner
 import ./tuning
 
-// No other code can send a command, give up a command's place or add a sample.
+// No other code can send a command, give up a command's place, or add a sample or a busy answer.
 claim never uses Device.send except [commands.send_in_turn]
 claim never uses Http.send except [Device.send]
 claim never uses Traffic.leave except [commands.send_in_turn]

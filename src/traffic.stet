@@ -58,11 +58,14 @@ pub type LiveTraffic {
     @gate.tuned_depth == old @gate.tuned_depth
       and @gate.settings == old @gate.settings
       and @gate.window_start == old @gate.window_start
+      and @gate.last_cut == old @gate.last_cut
   }
   claim every method except [settle, start_step] { @gate.depth == old @gate.depth }
-  claim every method except [end_window, configure, settle, end_sweep] {
+  claim every method except [record, end_window, configure, settle, end_sweep] {
     @gate.plan == old @gate.plan
   }
+  claim every method except [record, settle] { @gate.busy == old @gate.busy }
+  claim every method except [record] { @busy_answers == old @busy_answers }
   // Each command that's let in from the line is passed to `wake`.
   claim every method except [arrive] {
     every ticket in @gate.in_flight {
@@ -129,6 +132,7 @@ pub const work_added = tasks.Notify.new()
 
 pub fn LiveTraffic.new(take gate: Gate, last_sweep: Int) -> LiveTraffic {
   require gate.mode == :tuning
+  claim result.busy_answers == 0
 
   LiveTraffic { gate, last_sweep }
 }
@@ -177,6 +181,19 @@ fn LiveTraffic.record(
   claim if old @tally is some(before) {
     @tally is some(tally) and tally.completed == before.completed + if succeeded { 1 } else { 0 }
   }
+
+  claim @busy_answers == old @busy_answers + if is_busy { 1 } else { 0 }
+
+  // Tuning hears of each busy answer but a sweep's, and no other answer touches the gate.
+  claim if is_busy and @tally is none and not @stragglers.has(ticket) {
+    any Clock.monotonic() returned finished {
+      @gate.busy is some(spell) and spell.first <= finished <= spell.last
+    }
+  } else {
+    identical(@gate, old @gate)
+  }
+
+  claim if old @gate.plan is not none { @gate.plan == old @gate.plan }
 
   finished = Clock.monotonic()
   is_swept = @tally is not none or @stragglers.has(ticket)
@@ -241,11 +258,16 @@ fn LiveTraffic.settle(edit self) -> Move? {
     identical(@gate, old @gate)
   }
 
-  // A cut takes a whole window by the real clock, and starts a new one.
+  // By the real clock, a cut comes a whole window after the last, and starts a new one. It takes a
+  // whole window too, unless there was a busy answer.
   claim if @gate.tuned_depth < old @gate.tuned_depth and @gate.settings == old @gate.settings {
     last Clock.monotonic returned now
-      and now - old @gate.window_start >= @gate.settings.window()
+      and (if old @gate.last_cut is some(cut) { now - cut >= @gate.settings.window() })
+      and (now - old @gate.window_start >= @gate.settings.window() or old @gate.busy is not none)
       and @gate.window_start == now
+      and @gate.last_cut == now
+  } else {
+    @gate.last_cut == old @gate.last_cut
   }
 
   now = Clock.monotonic()
@@ -269,6 +291,8 @@ fn LiveTraffic.has_settled_on(self, saved: Settings) -> Bool {
 }
 
 fn LiveTraffic.status(self, sweep: Int?) -> Status {
+  claim result.busy == @busy_answers
+
   Status {
     depth: @gate.depth,
     next_depth: if @gate.plan is some(plan) and plan.depth < @gate.depth {

@@ -56,6 +56,9 @@ pub fn Settings.next_depth(self, depth: Depth, p99_us: Int?) -> Depth {
 }
 
 pub fn Settings.cut(self, depth: Depth) -> Depth {
+  claim result == max(depth * @cut_factor.units / 1000, @floor)
+  claim if depth > @floor { result < depth } else { result == @floor }
+
   max((@cut_factor * depth).to_int(:down), @floor)
 }
 
