@@ -190,7 +190,8 @@ pub fn Gate.note_busy(edit self, now: MonotonicTime) {
   }
 }
 
-spec fn Gate.can_cut_at(self, now: MonotonicTime) -> Bool {
+// Whether there's a cut to make, and any last one is a whole window old.
+pub spec fn Gate.can_cut_at(self, now: MonotonicTime) -> Bool {
   @depth > @settings.floor
     and now >= @window_start
     and if @last_cut is some(cut) { now - cut >= @settings.window() }

@@ -187,13 +187,17 @@ fn LiveTraffic.record(
   // Tuning hears of each busy answer but a sweep's, and no other answer touches the gate.
   claim if is_busy and @tally is none and not @stragglers.has(ticket) {
     any Clock.monotonic() returned finished {
-      @gate.busy is some(spell) and spell.first <= finished <= spell.last
+      @gate.busy is some(spell)
+        and spell.first <= finished <= spell.last
+        and if old @gate.plan is none and @gate.mode == :tuning and @gate.can_cut_at(finished) {
+          @gate.plan?.reason == :busy
+        } else {
+          @gate.plan == old @gate.plan
+        }
     }
   } else {
     identical(@gate, old @gate)
   }
-
-  claim if old @gate.plan is not none { @gate.plan == old @gate.plan }
 
   finished = Clock.monotonic()
   is_swept = @tally is not none or @stragglers.has(ticket)
