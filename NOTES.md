@@ -61,8 +61,8 @@ Busy answers:
 - A 429 from the device is a busy answer, even if its client has left, or its body is lost and the
   client gets 502.
 - It ends its window with a cut, at once or as soon as the last cut has been in force for the current
-  `window_ms`. Until then the depth stays as it is. New settings and sweeps don't shorten or restart
-  that wait, but a restart forgets the last cut.
+  `window_ms`. Until then the depth stays as it is. That's counted from the last cut even if new
+  settings or a sweep have come since, but a restart forgets it.
 - At the floor, its window runs to its end and leaves the depth alone.
 - It belongs to the window that it finishes in, as a sample does. So one that comes while a cut or
   new settings wait, or whose command a sweep sent, only counts in `/status`. If settings or a sweep

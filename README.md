@@ -3,8 +3,9 @@
 A proxy that finds how many commands to keep outstanding at a storage device. It forwards clients'
 reads and writes, with at most `depth` in flight. At the end of each window it raises the depth by
 one if the window's p99 latency is under the target, and cuts it by a factor if it's over.
-A sweep measures the clients' traffic at several depths, and names the one to use. NOTES.md has the
-finer rules.
+A 429 from the device is a *busy answer*, and cuts the depth at once, or as soon as the last cut is a
+window old. A sweep measures the clients' traffic at several depths, and names the one to use.
+NOTES.md has the finer rules.
 
 ## Running it
 
@@ -19,7 +20,8 @@ Open http://127.0.0.1:8080 to watch the depth and latency, run a sweep or change
     curl 127.0.0.1:8080/sweeps --json '{"depths":[1,2,4,8,32],"label":"fw 2.1"}'
 
 `HOST` and `PORT` say where it listens, and `DATA` is the folder for its settings, history and
-sweeps (`data` by default). Each change of depth is logged, with the p99 of any window that made it.
+sweeps (`data` by default). Each change of depth is logged, with the p99 of any window that made it,
+and with `busy=1` if a busy answer did.
 **Nobody signs in, so anyone who can reach the proxy can write to the device.** If `HOST` isn't a
 loopback address, set `HOSTS` to the proxy's names, or another site's page could reach it through an
 engineer's browser.
@@ -27,10 +29,10 @@ engineer's browser.
 | Route | What it does |
 |-|-|
 | `POST /commands` | Posts the body to the device, and returns its status and body. A command is a JSON object of up to 2 MB whose `op` is `read` or `write` |
-| `GET /status` | The depth, the commands in flight and waiting, the sliding p99, the settings in force, and the id of any running `sweep` |
+| `GET /status` | The depth, the commands in flight and waiting, the number of `busy` answers since the server started, the sliding p99, the settings in force, and the id of any running `sweep` |
 | `GET /settings` | The saved settings |
 | `PATCH /settings` | Changes some. 200 means they're in force, and 202 that they're saved but still waiting for commands to finish. 409 means that a newer change has replaced some of them |
-| `GET /history` | Each window's p99 and depth, newest first. It takes `limit`, and `from` set to the last page's `next` |
+| `GET /history` | Each window's p99 and depth, newest first. `busy` is true if a busy answer caused the cut or prevented a rise. It takes `limit`, and `from` set to the last page's `next` |
 | `POST /sweeps` | Starts a sweep, and answers 201 with it, or 409 while another runs |
 | `GET /sweeps` | The newest 100, newest first, under `sweeps` |
 | `GET /sweeps/{id}` | One sweep, with its `state`, its finished `steps` and the `recommended` depth |
@@ -87,11 +89,21 @@ The depth:
 - Depth stays between the floor and the ceiling in force, and is never zero.
 - Only the end of a window, new settings or a sweep move it. Commands that come and go can't call
   off a change that's waiting, and a lower depth holds new commands back while it waits.
-- After a window, the next depth is one more if the p99 is under the target, and the depth times the
-  factor if it's over, within the bounds. A cut always lowers a depth that's above the floor.
-- Any two cuts in one run are at least a whole window apart. New settings aren't a way around that:
-  they leave the depth alone if it's within their bounds, and otherwise move it to the nearer one.
-  A sweep's moves aren't cuts.
+- After a window with no busy answer, the next depth is one more if the p99 is under the target, and
+  the depth times the factor if it's over, within the bounds. A cut always lowers a depth that's
+  above the floor.
+- Any two cuts in one run are at least a whole window apart, whatever called for them. New settings
+  aren't a way around that: they leave the depth alone if it's within their bounds, and otherwise
+  move it to the nearer one. A sweep's moves aren't cuts.
+
+Busy answers:
+- A window with a busy answer never raises the depth. Unless new settings or a sweep drop it, it ends
+  in a cut whatever its p99 is, or at the floor runs to its end.
+- Above the floor, a busy answer in a running window plans its cut and holds new commands back at
+  once, unless the last cut is less than a window old. That the cut then lands promptly, or that one
+  which had to wait is made on time, is only tested.
+- The status's count starts at 0, and goes up by one for each 429 from the device and for nothing
+  else. A step's busy answers count there, and tuning never hears of them.
 
 The p99:
 - The p99 that ends a window is the smallest sample that at least 99 percent of that window's
@@ -124,7 +136,8 @@ Where the proofs stop:
 - "Its call has ended" is as the proxy sees it. A device may still be working on a command that
   timed out. That a client who leaves doesn't end the call early is only tested.
 - "A whole answer" is as HTTP sees it. One with no stated length may have been cut short.
-- When a place is given up isn't proved for a request that panics or is stopped by a limit.
+- When a place is given up, and that a busy answer is counted, aren't proved for a request that
+  panics or is stopped by a limit.
 - They're about one run with one gate, and trust Stet's libraries. That all cores share that gate is
   only tested. A restart begins a new window. If the tuner panics or runs out of memory, it loses
   the samples so far, and judges that window by the rest.
@@ -135,7 +148,8 @@ Beside those, tests run the whole server against a fake device with scripted del
 the built program against a real socket (test/live_device.py). They alone cover:
 - Measuring latency, telling a success from a failure, and the sliding p99 that engineers see.
 - Refusing what isn't a read or a write, the proxy's own error replies, and content types.
-- Saving settings and history, the replies to changes that overlap, shutdowns and restarts.
+- Saving settings and history, an entry's `busy`, the replies to changes that overlap, shutdowns and
+  restarts, and opening older data.
 - Starting, canceling and interrupting a sweep, and keeping its moves out of history.
 - The log, live events, and the page's markup and charts.
 
