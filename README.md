@@ -84,69 +84,72 @@ to sort them, the sweep is interrupted and tuning goes on.
 ### Proved, for every input
 
 The depth:
-- The gate that admits commands never has more in flight than the current depth, even during a cut
-  or a sweep.
+- The proxy never has more commands in flight than the current depth, even during a cut or a sweep.
 - Depth stays between the floor and the ceiling in force, and is never zero.
-- Only the end of a window, new settings or a sweep move it. Commands that come and go can't call
-  off a change that's waiting, and a lower depth holds new commands back while it waits.
+- Only the end of a window, new settings or a sweep move it.
+- A lower depth waits until the commands in flight fit. Until then their number can't grow, and
+  commands that come and go can't call the change off. New commands are also held back so that the
+  number falls, but that's only tested.
 - After a window with no busy answer, the next depth is one more if the p99 is under the target, and
   the depth times the factor if it's over, within the bounds. A cut always lowers a depth that's
   above the floor.
-- Any two cuts in one run are at least a whole window apart, whatever called for them. New settings
-  aren't a way around that: they leave the depth alone if it's within their bounds, and otherwise
-  move it to the nearer one. A sweep's moves aren't cuts.
+- Between restarts, a cut comes at least the current `window_ms` after the last, whatever called for
+  it. A sweep's moves aren't cuts.
+- New settings leave the depth alone if it's within their bounds, and otherwise move it to the nearer
+  one. That isn't a cut either.
 
 Busy answers:
-- A window with a busy answer never raises the depth. Unless new settings or a sweep drop it, it ends
-  in a cut whatever its p99 is, or at the floor runs to its end.
-- Above the floor, a busy answer in a running window plans its cut and holds new commands back at
-  once, unless the last cut is less than a window old. That the cut then lands promptly, or that one
-  which had to wait is made on time, is only tested.
-- The status's count starts at 0, and goes up by one for each 429 from the device and for nothing
-  else. A step's busy answers count there, and tuning never hears of them.
+- A window in which a call ended with a busy answer never raises the depth. Above the floor it ends
+  in a cut whatever its p99 is, unless new settings or a sweep drop the window first.
+- That cut is decided as soon as the call ends, unless the last cut is less than a window old.
+- `busy` in `/status` starts at 0, and goes up by one for each 429 from the device and for nothing
+  else. A 429 to a sweep's command counts there, but doesn't affect tuning.
 
 The p99:
 - The p99 that ends a window is the smallest sample that at least 99 percent of that window's
   samples don't exceed. So it's over the target exactly when more than one sample in a hundred is.
-- The tuner counts every sample that it has collected from that window, and none from outside it.
-  That a sample is collected before its window is judged is only tested.
+- It counts every sample from that window that has reached the tuner, and none from another window.
+  That they all reach the tuner in time is only tested.
 
 Commands:
-- The gate lets commands go in the order that they came, and keeps none waiting that it has room
-  for.
-- A request sends its command only while its own ticket is in flight. It gives that place up only
-  after its call has ended, and no other code can use the device's client or free a place.
+- Commands leave the line in the order that they came. None waits while there's room for it, unless
+  a lower depth or a sweep is holding commands back.
+- A command counts as in flight from before it's sent until its call to the device has ended. No
+  other code can send a command or free its place.
 - A command is handed to the HTTP client at most once, unchanged, and marked as never to be
-  repeated. If a whole answer comes back, the route returns its status and body, except that it
-  never reports success for a command that the device is known not to have taken whole.
+  repeated. If a whole answer of up to 16 MiB comes back, the route returns its status and body.
+  But it never reports success for a command that the device is known not to have taken whole.
 
 Sweeps:
 - A step starts and finishes with nothing in flight. Each command that's sent in between counts in
   it once, as completed if it got a 2xx answer and otherwise as failed, and no other command counts.
 - A sweep that's done recommends a depth exactly when a step qualifies, and no other sweep does. It's
   the smallest qualifying depth within 5 percent of the best qualifying throughput.
-- No window ends during a sweep, and a step's commands give no window a sample, even if they outlast
-  it. Tuning goes on from the depth where it left off, or the nearer bound.
+- No window ends during a step, and a step's commands give no window a sample, even if they outlast
+  it. After a sweep, tuning goes on from the depth where it left off, or the nearer bound.
 - Those are about the figures as they're worked out. Saving and reporting them is only tested, and
   so are a step's timing, its peak in flight, and which latencies are its samples.
 
 Where the proofs stop:
-- They say what may happen, and not when. That a waiting command wakes up, that windows end on time
-  and that saved settings come into force are only tested.
-- "Its call has ended" is as the proxy sees it. A device may still be working on a command that
-  timed out. That a client who leaves doesn't end the call early is only tested.
+- They say what may happen, and not when. That a waiting command wakes up, that windows end and cuts
+  land on time, and that saved settings come into force are only tested.
+- The proxy acts on an answer only when its call ends. **If the device refuses a large write without
+  reading it, that can be up to 30 s after the answer, and the depth can rise meanwhile.** This is
+  bug 1 in REVIEWS.md.
+- A call can also end before the device is done, as when it times out, and the device may then have
+  more than the depth. That a client who leaves doesn't end the call early is only tested.
 - "A whole answer" is as HTTP sees it. One with no stated length may have been cut short.
 - When a place is given up, and that a busy answer is counted, aren't proved for a request that
   panics or is stopped by a limit.
-- They're about one run with one gate, and trust Stet's libraries. That all cores share that gate is
-  only tested. A restart begins a new window. If the tuner panics or runs out of memory, it loses
-  the samples so far, and judges that window by the rest.
+- They're about one run of the proxy, and trust Stet's libraries. That all cores share one line and
+  one depth is only tested. A restart begins a new window. If the tuner panics or runs out of memory,
+  it loses the samples so far, and judges that window by the rest.
 
 ### Only tested
 
 Beside those, tests run the whole server against a fake device with scripted delays and faults, and
 the built program against a real socket (test/live_device.py). They alone cover:
-- Measuring latency, telling a success from a failure, and the sliding p99 that engineers see.
+- Measuring latency, and the sliding p99 that engineers see.
 - Refusing what isn't a read or a write, the proxy's own error replies, and content types.
 - Saving settings and history, an entry's `busy`, the replies to changes that overlap, shutdowns and
   restarts, and opening older data.
