@@ -75,3 +75,75 @@ These aren't named anywhere, but take a crash or a device that breaks HTTP's rul
 - A device's 206 with an empty body reaches the client as 500.
 - An answer that's gzipped, though the proxy didn't ask for that, reaches the client still
   compressed, labeled as JSON and with no `content-encoding`.
+
+## 2027-01-07, second review, at 4a42035
+
+I ran the built program on four cores, and looked where the first review didn't:
+- Devices that limit their connections, redirect, send 1xx answers or give `retry-after`. Paths and
+  queries in `DEVICE_URL`, and one proxy in front of another.
+- The busy ticket's fourth case, the sweep ticket's cases 1, 2, 4 and 5, and 104 sweeps in a row.
+- A disk that fills and recovers, a data folder that's removed while in use, and a paused process.
+- 20 minutes of 10 ms windows. History kept just 100,000 entries, which paged with no gap, and a
+  restart on them took 0.1 s.
+- 1,000 clients with 1 MiB writes, pipelined commands, repeated names in a command, and a sweep
+  that's started twice with one `idempotency-key`.
+
+I didn't try a device behind HTTPS, or run the page's script.
+
+### Bugs
+
+**2. A device that limits its connections gets 30 s stalls, and a sweep names the wrong depth.**
+
+Input: a Go net/http device that answers in 2 ms and serves 8 connections at once, leaving more in
+its accept queue, as one with a worker for each connection does. With the default settings, 32
+clients each keep one read outstanding. Sweep `{"depths":[1,2,4,8]}`.
+
+Right answer: no command fails, the sweep takes 8 s, and it recommends 8. No step is deeper than the
+device can serve, and 8 clients that call it directly get about 3,000 answers a second, none slower
+than 4 ms. The proxy gives that answer too if it's held to one core by `taskset -c 0`.
+
+What it did, in both of two runs: the sweep took 64 s, and recommended **2**, with `needs_more_load`
+false. 11 commands got 504, and over 50 got 503 after waiting 30 s in line.
+
+| Depth | Per second, on one core | Per second, on four | Failed, on four |
+|-|-|-|-|
+| 1 | 421 | 419 | 0 |
+| 2 | 816 | 824 | 0 |
+| 4 | 1,593 | 54 | 2 |
+| 8 | 3,009 | 0 | 8 |
+
+Against a device with no limit, the proxy held 4 connections open at depth 1, 14 at depth 4 and 25
+at depth 8. They were all still open after 5 s with no traffic. Neither README.md nor NOTES.md says
+that a device has to take more connections than the depth.
+
+It shows without a sweep too:
+- The smallest case is Python's plain `http.server.HTTPServer` with `protocol_version = "HTTP/1.1"`,
+  which serves one connection at a time. Set `ceiling` to 1, and send four writes one after another,
+  each on a new connection, as curl does. They got 200, 504, 200 and 504, and each 504 took 30 s
+  though the device was idle. The second write then ran, after its client had given up. Which ones
+  stall varies between runs. On one core, all four got 200 within 3 ms.
+- Tuning with a `ceiling` of 8 against the Go device, 18 commands got 504 in 70 s. History showed a
+  healthy p99 under 3 ms at depth 8, while throughput was about 800 a second.
+- If the device answers 429 on any connection beyond its eighth, the depth saws between 1 and 3.
+  On one core it reaches its ceiling of 8 and stays there, with no 429.
+
+### Gaps for the owner to decide
+
+NOTES.md gives the rule behind each of these, so I don't count them as bugs. I saw each one.
+
+11. **A device that refuses quickly with 503 is sent more.** With 32 clients, a device that holds 8
+    and a 50 ms target, the depth rose to 30 in 30 s, and 76 percent of the commands were refused.
+    The ticket leaves such failures as they were, but NOTES.md says "a device that refuses quickly
+    isn't sent more", which holds only if it refuses everything or answers 429.
+12. **One burst hides that a sweep had too few clients.** With 2 steady clients and one burst of 32
+    reads in each step, a sweep of 1, 2, 8 and 32 recommended 2, with `needs_more_load` false. With
+    32 steady clients it recommended 32, at 12 times the throughput.
+13. **On a full disk, a sweep can't be canceled.** The cancel got 507, and so did a `ceiling` of 4.
+    The sweep went on to depth 64.
+
+These aren't named anywhere, but an owner could accept them:
+- Other clients' large commands add to a read's latency. With 16 clients each writing 256 KiB as a
+  JSON list of numbers, `read_p99_us` was about 4,100. It was about 1,400 when those writes reached
+  the same device through a second proxy. With 1 MiB writes in base64, it was 1,200 against 930.
+- A client that closes its sending side after its command, and waits for the answer, is taken to
+  have left. In all of 20 tries it got 504 at once, and the command wasn't sent.
