@@ -1,10 +1,5 @@
 # Notes
 
-## Open questions
-1. May a busy answer cut the depth less than a window after the last cut? The cut is wanted "as soon
-   as possible", but SPEC.md allows one for each window, and one burst of 429s would otherwise take
-   the depth to the floor. For now rule 3 wins, and the cut waits until a window has passed.
-
 ## Rules that must always hold
 1. We never have more commands in flight to the device than the current depth, even during or after
    a sweep.
@@ -41,7 +36,8 @@ Tuning:
 - A window is a length of time, and not a count of commands.
 - Latency runs from sending a command to the end of the device's answer. Time in line isn't counted.
 - A command that fails, or gets a status other than 2xx, is a sample only if it took longer than the
-  target. So a device that refuses quickly isn't sent more.
+  target. So quick failures alone never raise the depth, but nor do they stop the successes among
+  them from raising it, unless one is a 429.
 - A command counts in the window that it finishes in, even if it was sent before a cut. So one burst
   can cut the depth in every window until it has drained, and the depth can rise while commands hang.
 - A cut rounds down. A window with no samples, or with a p99 exactly on the target, changes nothing

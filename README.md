@@ -7,6 +7,10 @@ A 429 from the device is a *busy answer*, and cuts the depth at once, or as soon
 window old. A sweep measures the clients' traffic at several depths, and names the one to use.
 NOTES.md has the finer rules.
 
+**Only a 429 is busy.** A device that quickly answers 503 when it's full is sent more, up to the
+ceiling, for as long as the commands that it does take are under the target. For such a device, set
+the ceiling to what it can hold. A sweep finds that, since a step with a failure doesn't qualify.
+
 ## Running it
 
     stet build

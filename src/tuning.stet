@@ -62,8 +62,8 @@ pub fn Settings.cut(self, depth: Depth) -> Depth {
   max((@cut_factor * depth).to_int(:down), @floor)
 }
 
-// Whether a command's latency belongs in the window. A device that refuses commands quickly would
-// otherwise look fast and be sent more, so a failure only counts if it was slow too.
+// Whether a command's latency belongs in the window. Quick refusals would otherwise make a device
+// look fast, so a failure only counts if it was slow too.
 pub fn Settings.is_sample(self, latency_us: Int, succeeded: Bool) -> Bool {
   succeeded or latency_us > @target_us
 }
