@@ -16,6 +16,7 @@
    qualifying throughput.
 9. A window in which the device answered busy never raises the depth.
 10. Only a 429 from the device counts as busy, and each counts once in `/status`.
+11. We never have more connections open to the device than the highest depth since we started.
 
 ## Other rules
 Commands:
@@ -23,6 +24,7 @@ Commands:
   `op`, so `{"op":"read","OP":"format"}` is sent, though a device that ignores case could misread it.
 - Commands wait in the order that they came. One whose client leaves is dropped from the line, but
   keeps its place if it's already at the device.
+- A lower depth doesn't close the connections that it leaves idle. A later command closes them.
 - A command stops being in flight when its call times out or its connection breaks, or at a restart.
   The device may still be working on it, and then has more than the depth.
 - A shutdown goes on sending commands for about 8 s, and waits for those at the device. Any that are

@@ -60,6 +60,24 @@ A window's samples are kept in memory, at up to 50 bytes each. So 60 s of 100,00
 needs about 300 MB. The limit on open files bounds the commands in flight and in line, whatever the
 depth is: 20,000 files allow about 5,600. More get 503, and so does a new watcher of `/events`.
 
+## Connections and speed
+
+The proxy never has more connections open to the device than the highest depth since it started,
+counting a sweep's. So if a device limits its connections, set the ceiling to that limit.
+
+To keep to that, it serves on one core. This is the cost, as the median of three runs on a machine
+whose four cores also ran the clients and the device:
+
+| Commands a second | On one core | On four, with too many connections |
+|-|-|-|
+| Reads at depth 1, answered at once | 24,000 | 18,000 |
+| Reads at depth 64, answered in 10 ms | 5,800 | 5,700 |
+| Reads at depth 64, answered at once | 29,000 | 58,000 |
+| Writes of 1 MiB at depth 16, answered at once | 1,100 | 2,500 |
+
+Near those limits, the proxy's own work adds to the latency that it measures, and a sweep finds the
+proxy's limit and not the device's. The p99 in the last row was 16 ms, and 11 ms on four cores.
+
 ## Sweeps
 
 Keep your clients running, and start a sweep. Tuning pauses while it sends their commands at each
@@ -145,14 +163,15 @@ Where the proofs stop:
 - "A whole answer" is as HTTP sees it. One with no stated length may have been cut short.
 - When a place is given up, and that a busy answer is counted, aren't proved for a request that
   panics or is stopped by a limit.
-- They're about one run of the proxy, and trust Stet's libraries. That all cores share one line and
-  one depth is only tested. A restart begins a new window. If the tuner panics or runs out of memory,
-  it loses the samples so far, and judges that window by the rest.
+- They're about one run of the proxy, and trust Stet's libraries. A restart begins a new window. If
+  the tuner panics or runs out of memory, it loses the samples so far, and judges that window by the
+  rest.
 
 ### Only tested
 
 Beside those, tests run the whole server against a fake device with scripted delays and faults, and
-the built program against a real socket (test/live_device.py). They alone cover:
+the built program against real sockets (the scripts in test/). They alone cover:
+- That connections to the device never outnumber the highest depth.
 - Measuring latency, and the sliding p99 that engineers see.
 - Refusing what isn't a read or a write, the proxy's own error replies, and content types.
 - Saving settings and history, an entry's `busy`, the replies to changes that overlap, shutdowns and

@@ -2,12 +2,10 @@
 // rules that must always hold.
 
 import client
-import cores
 import net
 import settings
 import system
 import server/auth
-import server/config
 import server/http
 import server/saved_state
 import ./commands
@@ -67,11 +65,13 @@ fn main() {
     gate = Gate(database.state().settings, history.last_depth(database.state()), Clock.monotonic())
     last_sweep = sweeps.newest_id(database.state())
     with Traffic = LiveTraffic(gate, last_sweep), settings.Given = settings.give(device) {
-      cores.each(config.core_count(port), _ => serve(host, port, http_config))
+      serve(host, port, http_config)
     }
   }
 }
 
+// It serves on one core, since a pool can't be shared. With a pool for each core, a command could
+// open a connection while another core's stood idle, and the device would need more than the depth.
 fn serve(host: Host, port: net.Port, http_config: http.Config) {
   // Opening a connection counts toward latency, so keep one for every command of the deepest queue.
   with Http = client.new_pool(max_idle: tuning.max_depth) {

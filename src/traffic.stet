@@ -1,4 +1,4 @@
-// The gate as every core shares it. A panic in one of these methods would end the process, so they
+// The gate as every task shares it. A panic in one of these methods would end the process, so they
 // do little more than call the gate and wake the tasks that it affects.
 must only panic explicitly
 
@@ -10,7 +10,7 @@ import ./sweep { StepMillis }
 import ./tally { Op, Tally }
 import ./tuning { Depth, Settings }
 
-pub locked port Traffic = LiveTraffic {
+pub shared port Traffic = LiveTraffic {
   arrive,
   is_in_flight,
   count_sent,
@@ -159,7 +159,7 @@ fn LiveTraffic.count_sent(edit self) {
   if edit @tally is some(tally) { tally.count_sent() }
 }
 
-// The clock is read under the lock, so the samples are in order.
+// The clock is read here, so the samples are in order.
 fn LiveTraffic.record(
   edit self,
   ticket: Ticket,
