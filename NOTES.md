@@ -31,12 +31,15 @@ Commands:
   still in line then get 504, though they weren't sent, and the exit code is 143.
 - Only the device's status and body are passed back. A body that it doesn't label as
   application/json is sent as application/octet-stream. A status outside 200 to 599 is an error.
+- A refusal stops the sending of its command. So a device that begins one, and won't finish it until
+  it has read the rest of a large write, stalls that write for 30 s, and the client gets 502.
 - An answer that ends only by the connection closing is passed on as whole, as HTTP says. So if such
   a device dies halfway through a read, the client gets 200 and half of the data.
 
 Tuning:
 - A window is a length of time, and not a count of commands.
-- Latency runs from sending a command to the end of the device's answer. Time in line isn't counted.
+- Latency runs from sending a command to the end of the device's answer, even if that's a refusal of
+  a command that it hasn't read. Time in line isn't counted.
 - A command that fails, or gets a status other than 2xx, is a sample only if it took longer than the
   target. So quick failures alone never raise the depth, but nor do they stop the successes among
   them from raising it, unless one is a 429.

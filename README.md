@@ -70,13 +70,13 @@ whose four cores also ran the clients and the device:
 
 | Commands a second | On one core | On four, with too many connections |
 |-|-|-|
-| Reads at depth 1, answered at once | 24,000 | 18,000 |
-| Reads at depth 64, answered in 10 ms | 5,800 | 5,700 |
-| Reads at depth 64, answered at once | 29,000 | 58,000 |
-| Writes of 1 MiB at depth 16, answered at once | 1,100 | 2,500 |
+| Reads at depth 1, answered at once | 23,000 | 17,000 |
+| Reads at depth 64, answered in 10 ms | 5,700 | 5,800 |
+| Reads at depth 64, answered at once | 27,000 | 57,000 |
+| Writes of 1 MiB at depth 16, answered at once | 800 | 2,200 |
 
 Near those limits, the proxy's own work adds to the latency that it measures, and a sweep finds the
-proxy's limit and not the device's. The p99 in the last row was 16 ms, and 11 ms on four cores.
+proxy's limit and not the device's. The p99 in the last row was 30 ms, and 11 ms on four cores.
 
 ## Sweeps
 
@@ -155,9 +155,8 @@ Sweeps:
 Where the proofs stop:
 - They say what may happen, and not when. That a waiting command wakes up, that windows end and cuts
   land on time, and that saved settings come into force are only tested.
-- The proxy acts on an answer only when its call ends. **If the device refuses a large write without
-  reading it, that can be up to 30 s after the answer, and the depth can rise meanwhile.** This is
-  bug 1 in REVIEWS.md.
+- The proxy acts on an answer only when its call ends. That a refusal ends the call at once, however
+  little of the command the device has read, is only tested.
 - A call can also end before the device is done, as when it times out, and the device may then have
   more than the depth. That a client who leaves doesn't end the call early is only tested.
 - "A whole answer" is as HTTP sees it. One with no stated length may have been cut short.

@@ -14,15 +14,19 @@ pub fn Device.new(url: Url) -> Device {
 
 // The command is never sent again, since a repeated write could land on top of a later one.
 pub fn Device.send(self, command: [u8]) -> web.SendResult {
-  claim Http.send.calls.size <= 1
+  claim Http.send.calls.size <= 1 and Http.write.calls.size <= 1
   claim before Http.send(_, _, request) {
     request.method == "POST"
       and request.effect is :once
-      and request.body is :bytes(_, sent)
-      and sent == command
+      and if request.body is :bytes(_, sent) {
+        sent == command
+      } else {
+        request.body is :empty and request.opens?.body_size == command.size
+      }
   }
 
-  claim last web.Client.send returned outcome
+  claim before Http.write(_, sent) { sent == command }
+  claim last Device.post returned outcome
     and if outcome is :response(answer) and answer.ok() and answer.upload_incomplete {
       result is :lost(_)
     } else {
@@ -32,8 +36,7 @@ pub fn Device.send(self, command: [u8]) -> web.SendResult {
   // A command is never reported as done if the device is known not to have taken all of it.
   claim if result is :response(answer) and answer.ok() { not answer.upload_incomplete }
 
-  call = web.Request { method: "POST", body: :bytes(json_type, command), effect: :once }
-  outcome = @api.send("/", call)
+  outcome = @post(command)
   if outcome is :response(answer) and answer.ok() and answer.upload_incomplete {
     return :lost(:early_success(answer.status))
   }
@@ -41,7 +44,38 @@ pub fn Device.send(self, command: [u8]) -> web.SendResult {
   outcome
 }
 
+// A command of up to this size leaves with its headers, and never waits for the device to read.
+const max_small_command = 14_000
+
 const json_type = "application/json"
+
+// A large command goes as an upload, since only that stops as soon as the device refuses it.
+fn Device.post(self, command: [u8]) -> web.SendResult {
+  claim before web.Upload.finish(_) { web.Upload.write called }
+  claim if command.size <= max_small_command {
+    last web.Client.send returned outcome and identical(result, outcome)
+  } else if web.Upload.finish called {
+    last web.Upload.finish returned outcome and identical(result, outcome)
+  } else {
+    // The upload couldn't begin. A success for its headers alone may then be reported as lost.
+    last web.Client.send returned outcome
+      and (identical(result, outcome)
+        or (result is :lost(_) and outcome.status() is some(200..=299 | 303)))
+  }
+
+  if command.size <= max_small_command {
+    call = web.Request { method: "POST", body: :bytes(json_type, command), effect: :once }
+    return @api.send("/", call)
+  }
+
+  head = web.Request { method: "POST", headers: [("content-type", json_type)], effect: :once }
+  var upload = web.open_upload(head, command.size, timeout, call => @api.send("/", call)) catch e {
+    return e
+  }
+
+  _ = upload.write(command)  // If the device takes no more, `finish` says why.
+  upload.finish()
+}
 
 // Whether the device said that its queue is full, even if the rest of its answer was then lost.
 pub fn is_busy(outcome: web.SendResult) -> Bool {

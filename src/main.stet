@@ -24,6 +24,7 @@ import ./tuning
 // No other code can send a command, give up a command's place, or add a sample or a busy answer.
 claim never uses Device.send except [commands.send_in_turn]
 claim never uses Http.send except [Device.send]
+claim never uses Http.write except [Device.send]
 claim never uses Traffic.leave except [commands.send_in_turn]
 claim never uses Traffic.record except [commands.send_in_turn]
 claim never uses Traffic.count_sent except [commands.send_in_turn]
