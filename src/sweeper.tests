@@ -437,3 +437,49 @@ test "a command that's sent as soon as a sweep has been accepted is measured" {
     expect becomes_true(15s, () => steps().map(step => step.completed) == [1])
   })
 }
+
+test "one burst in each step doesn't hide that a sweep had too few clients" {
+  with_server(() => {
+    expect patch_settings(`{"target_us":200000}`).status() == 200
+    expect start_sweep(`{"depths":[2,8,32]}`).status() == 201
+    _ = tasks.all(
+      () => keep_busy(2, 10ms, 6500ms),
+      () => tasks.map_index(3, step => {
+        wait(1s + step * 2s)
+        burst(32, 10ms)
+      }),
+    )
+
+    expect steps().map(step => step.most_in_flight) == [2, 8, 32]
+    expect get_sweep(1).json_at("needs_more_load") == "true"
+    expect anonymous().get("/").contains("More clients are needed")
+
+    before = get_sweep(1).body
+    send_sigterm()
+    start([])
+    expect get_sweep(1).body == before
+  })
+}
+
+test "clients that keep every depth full are enough" {
+  with_server(() => {
+    expect patch_settings(`{"target_us":200000}`).status() == 200
+    expect start_sweep(`{"depths":[2,8,32],"step_ms":500}`).status() == 201
+    keep_busy(32, 50ms, 2s)
+    expect get_sweep(1).int_at("recommended") == 32
+    expect get_sweep(1).json_at("needs_more_load") == "false"
+    expect not anonymous().get("/").contains("More clients")
+  })
+}
+
+test "a step needs more load if it averaged under half its depth, leaving out its last wait" {
+  (comes, takes, expected) = each((100ms, 600ms, false), (100ms, 400ms, true), (700ms, 2s, true))
+  with_server(() => {
+    expect start_sweep(`{"depths":[2],"step_ms":1000}`).status() == 201
+    wait(comes)
+    _ = burst(2, takes)
+    wait(1s)
+    expect steps().map(step => step.most_in_flight) == [2]
+    expect get_sweep(1).json_at("needs_more_load") == "{expected}"
+  })
+}
