@@ -9,6 +9,7 @@ pub shared type FakeDevice {
   pub received: List<Text> = [],
   pub most_at_once: Int = 0,
   pub busy_until: List<MonotonicTime> = [],
+  pub spans: List<(MonotonicTime, MonotonicTime)> = [],  // From each command to its answer.
   pub channels: Int? = none,  // With these, it serves that many at once, in order.
   pub answer: Text? = none,   // It's sent in place of the command.
 }
@@ -28,6 +29,7 @@ pub FakeDevice is Peers {
 
     delay_ms = ((free_at else now) - now).ms() + request.int_at("delay_ms")
     @busy_until.push(now + delay_ms * 1ms)
+    @spans.push((now, now + delay_ms * 1ms))
     @most_at_once = max(@most_at_once, @busy_until.size)
     FakeResponse { status: request.int_at("status"), body: @answer else request.body, delay_ms }
   }

@@ -483,3 +483,30 @@ test "a step needs more load if it averaged under half its depth, leaving out it
     expect get_sweep(1).json_at("needs_more_load") == "{expected}"
   })
 }
+
+type Comes = Int where 0 <= it <= 90
+data Flight { comes_ms: Comes, takes_ms: Millis }
+
+test "a step needs more load just when the device saw too few commands in its time" (
+  script: [Flight; 4],
+) {
+  with_server(() => {
+    expect start_sweep(`{"depths":[2],"step_ms":1000}`).status() == 201
+    step_end = Clock.monotonic() + 1s
+    _ = tasks.map(script, one => {
+      wait(one.comes_ms * 10ms)
+      send(command(one.takes_ms * 7ms))
+    })
+
+    wait(1s)
+    held_ms = Peers.spans.sum(((from, to)) => (min(to, step_end) - min(from, step_end)).ms())
+    needs_more_load = get_sweep(1).json_at("needs_more_load") == "true"
+
+    // Half of the depth is 1,000 ms. The two sides' times can differ by a few for each command.
+    if held_ms < 980 or steps()[0].most_in_flight < 2 {
+      expect needs_more_load
+    } else if held_ms >= 1020 {
+      expect not needs_more_load
+    }
+  })
+}
