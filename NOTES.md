@@ -82,6 +82,8 @@ Sweeps:
   ones back until its own have all ended. Commands in line keep their order and their time limit.
 - A step has reached its depth if that many commands were in flight even once. A command that's
   never sent, as when it times out in line, isn't one of its failures.
+- A step that averaged under half of its depth can still qualify. A step that was saved without an
+  average, by an older build, needs more load only if it never reached its depth.
 - Commands are also held back while a step's p99s are worked out, which takes about 0.1 s for each
   million. That time is in no step.
 - A step qualifies if it reached its depth, completed something, had no failures, and has a p99 at or

@@ -93,8 +93,12 @@ Each finished step has its `depth`, `most_in_flight`, `completed` (2xx answers),
 `elapsed_us`, `per_second`, `p99_us`, `read_p99_us` and `write_p99_us`. It qualifies if it reached
 its depth, completed something, had no failures, and has a p99 at or under the target. Once the sweep
 is `done`, `recommended` is the smallest qualifying depth with at least 95 percent of the best
-qualifying throughput. It's advice, and changes no setting. `needs_more_load` says that a step never
-reached its depth, so more clients are needed to judge it.
+qualifying throughput. It's advice, and changes no setting.
+
+`needs_more_load` says that more clients are needed to judge some depth, and the page then asks for
+them. It's true if any finished step never reached its depth, or if the number in flight averaged
+under half of its depth. The average is over `step_ms`, and leaves out the wait for the step's last
+commands.
 
 A step's samples are kept in memory until it ends, as a window's are. If there's too little memory
 to sort them, the sweep is interrupted and tuning goes on.
@@ -147,10 +151,12 @@ Sweeps:
   it once, as completed if it got a 2xx answer and otherwise as failed, and no other command counts.
 - A sweep that's done recommends a depth exactly when a step qualifies, and no other sweep does. It's
   the smallest qualifying depth within 5 percent of the best qualifying throughput.
+- `needs_more_load` is true exactly when a step's peak in flight was under its depth, or its average
+  was under half of that.
 - No window ends during a step, and a step's commands give no window a sample, even if they outlast
   it. After a sweep, tuning goes on from the depth where it left off, or the nearer bound.
 - Those are about the figures as they're worked out. Saving and reporting them is only tested, and
-  so are a step's timing, its peak in flight, and which latencies are its samples.
+  so are a step's timing, its peak and average in flight, and which latencies are its samples.
 
 Where the proofs stop:
 - They say what may happen, and not when. That a waiting command wakes up, that windows end and cuts

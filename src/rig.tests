@@ -11,7 +11,7 @@ pub shared type FakeDevice {
   pub busy_until: List<MonotonicTime> = [],
   pub spans: List<(MonotonicTime, MonotonicTime)> = [],  // From each command to its answer.
   pub channels: Int? = none,  // With these, it serves that many at once, in order.
-  pub answer: Text? = none,   // It's sent in place of the command.
+  pub answer: Text? = none,  // It's sent in place of the command.
 }
 
 pub FakeDevice is Peers {

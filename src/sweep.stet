@@ -1,5 +1,6 @@
 // A sweep's measurements at each of several depths, and the depth that they recommend.
 import json { Json }
+import server/store
 import ./tuning { Depth, Settings }
 
 pub type Depths = List<Depth>
@@ -23,9 +24,16 @@ pub data Step {
   p99_us: Int?,
   read_p99_us: Int?,
   write_p99_us: Int?,
+  // Its commands' total time in flight within `step_ms`. Steps that older builds saved have none.
+  in_flight_us: Int? = none,
 }
 
-pub Step is Json { writes_null = true }
+pub Step is Json {
+  writes_null = true
+  skip in_flight_us
+}
+
+pub Step is store.Row
 
 pub data Sweep {
   label: Label?,
@@ -55,6 +63,10 @@ pub fn default_depths(settings: Settings) -> Depths {
 }
 
 fn Step.reached_depth(self) -> Bool { @most_in_flight >= @depth }
+
+fn Step.was_under_half_full(self, step_ms: StepMillis) -> Bool {
+  @in_flight_us is some(total) and total < @depth * step_ms * 1000 / 2
+}
 
 spec fn Step.qualifies(self, target_us: Int) -> Bool {
   @most_in_flight >= @depth
@@ -115,10 +127,14 @@ pub fn Sweep.recommended(self) -> Depth? {
   near_best.min_by(step => step.depth)?.depth
 }
 
+// Whether a step never reached its depth, or averaged under half of it.
 pub fn Sweep.needs_more_load(self) -> Bool {
-  claim result == any step in @steps { step.most_in_flight < step.depth }
+  claim result == any step in @steps {
+    step.most_in_flight < step.depth
+      or (step.in_flight_us is some(total) and 2 * total < step.depth * @step_ms * 1000)
+  }
 
-  @steps.any(step => not step.reached_depth())
+  @steps.any(step => not step.reached_depth() or step.was_under_half_full(@step_ms))
 }
 
 // Brings the record up to date with the steps that have finished. One that was canceled while some

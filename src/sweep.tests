@@ -53,6 +53,14 @@ test "a depth that wasn't reached isn't recommended, and calls for more load" {
   expect sweep.recommended() == 8 and sweep.needs_more_load()
 }
 
+test "averaging under half of a depth calls for more load, and the step still qualifies" {
+  var sweep = close_race()
+  sweep.steps[1].in_flight_us = 2_000_000
+  expect not sweep.needs_more_load()
+  sweep.steps[1].in_flight_us = 1_999_999
+  expect sweep.needs_more_load() and sweep.recommended() == 4
+}
+
 test "only a sweep that's done has a recommendation" {
   state = each(Progress.running, :canceled, :interrupted)
   expect Sweep { ..close_race(), state }.recommended() is none

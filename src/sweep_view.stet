@@ -50,7 +50,7 @@ fn verdict(sweep: Sweep) -> Text {
   }
 
   if not sweep.needs_more_load() { return advice }
-  "{advice} More clients are needed to reach every depth."
+  "{advice} More clients are needed to fill every depth."
 }
 
 table describe(flaw: Flaw) -> Str {

@@ -127,3 +127,17 @@ test "a full disk doesn't keep the proxy from starting after a sweep was interru
     set_disk_fault(:ok)
   })
 }
+
+// Written before steps had `in_flight_us`, by a sweep whose one step had a single quick read.
+const old_sweep = embed "../test/old_sweep/"
+
+test "a sweep that an older build saved reads as it did then" {
+  paths = old_sweep.map(((name, _)) => "data/{name}")
+  with_server(files: List.filled_by(paths.size, at => (paths[at][..], old_sweep[at].1)), () => {
+    expect get_sweep(1).body
+      == `{"id":1,"label":null,"started_at":"2027-01-07T17:21:38.540Z","target_us":200000,`
+        + `"depths":[1],"step_ms":1000,"state":"done","steps":[{"depth":1,"most_in_flight":1,`
+        + `"completed":1,"failed":0,"elapsed_us":1000000,"per_second":1,"p99_us":10974,`
+        + `"read_p99_us":10974,"write_p99_us":null}],"recommended":1,"needs_more_load":false}`
+  })
+}

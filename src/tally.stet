@@ -11,7 +11,10 @@ pub type Tally {
   pub readonly step_ms: StepMillis,
   pub readonly started: MonotonicTime,
   pub readonly last_ended: MonotonicTime,
+  pub readonly in_flight: Size = 0,
   pub readonly most_in_flight: Size = 0,
+  // The commands' total time in flight within `step_ms`, if those in flight now stay to its end.
+  pub readonly in_flight_us: Int = 0,
   pub readonly sent: Size = 0,
   pub readonly completed: Size = 0,
   pub readonly read_samples: List<Int> = [],
@@ -28,7 +31,9 @@ pub fn Tally.time_left(self, now: MonotonicTime) -> Duration? {
   if left > 0s { left } else { none }
 }
 
-pub fn Tally.note_in_flight(edit self, commands: Size) {
+pub fn Tally.note_in_flight(edit self, commands: Size, now: MonotonicTime) {
+  if @time_left(now) is some(left) { @in_flight_us += (commands - @in_flight) * left.micros() }
+  @in_flight = commands
   @most_in_flight = max(@most_in_flight, commands)
 }
 
@@ -48,6 +53,7 @@ pub fn Tally.note_ended(edit self, now: MonotonicTime) { @last_ended = now }
 
 pub fn Tally.to_step(self) -> Step {
   claim result.depth == @depth and result.most_in_flight == @most_in_flight
+  claim result.in_flight_us == @in_flight_us
   claim result.completed == @completed and result.completed + result.failed == @sent
   claim result.elapsed_us == max((@last_ended - @started).micros(), @step_ms * 1000)
   claim result.per_second == result.completed * 1_000_000 / result.elapsed_us
@@ -66,5 +72,6 @@ pub fn Tally.to_step(self) -> Step {
     p99_us: percentile.p99(@read_samples + @write_samples),
     read_p99_us: percentile.p99(@read_samples),
     write_p99_us: percentile.p99(@write_samples),
+    in_flight_us: @in_flight_us,
   }
 }

@@ -41,3 +41,12 @@ test "reads and writes each have a p99, and share another" {
   step = tally.to_step()
   expect step.read_p99_us == 198 and step.write_p99_us == 9000 and step.p99_us == 199
 }
+
+test "time in flight is added up until the step's time is up" {
+  var tally = Tally(4, 200, at(1s))
+  for (commands, time) in [(1, 1s), (4, 1050ms), (0, 1060ms), (2, 1190ms), (1, 1300ms), (0, 9s)] {
+    tally.note_in_flight(commands, at(time))
+  }
+
+  expect tally.to_step().in_flight_us == 50_000 + 4 * 10_000 + 2 * 10_000
+}

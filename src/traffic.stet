@@ -78,6 +78,8 @@ pub type LiveTraffic {
   claim if @tally is some(tally) {
     @gate.mode != :tuning and @gate.in_flight.size <= tally.most_in_flight <= tally.depth
   }
+  // A step hears of every change in the number in flight.
+  claim if @tally is some(tally) { tally.in_flight == @gate.in_flight.size }
   // With the claims on `start_step` and `finish_step`, a command's whole flight is inside one step
   // or outside them all, unless its step is dropped.
   claim every method except [start_step, finish_step, end_sweep] {
@@ -143,7 +145,10 @@ fn LiveTraffic.arrive(edit self) -> Place {
   @last_ticket += 1
   hold_if_due(edit @gate, @tally)
   @gate.arrive(@last_ticket)
-  if edit @tally is some(tally) { tally.note_in_flight(@gate.in_flight.size) }
+  if edit @tally is some(tally) {
+    tally.note_in_flight(@gate.in_flight.size, Clock.monotonic())
+  }
+
   Place { ticket: @last_ticket }
 }
 
@@ -220,6 +225,10 @@ fn LiveTraffic.leave(edit self, ticket: Ticket) {
   }
 
   wake(@gate.leave(ticket))
+  if edit @tally is some(tally) {
+    tally.note_in_flight(@gate.in_flight.size, Clock.monotonic())
+  }
+
   if @gate.is_drained() or (@gate.plan is not none and @gate.can_settle(Clock.monotonic())) {
     work_added.wake_all()
   }
@@ -349,7 +358,7 @@ fn LiveTraffic.start_step(edit self, depth: Depth, step_ms: StepMillis, saved: S
   depth_before = @gate.depth
   var tally = Tally(depth, step_ms, Clock.monotonic())
   wake(@gate.start_step(depth))
-  tally.note_in_flight(@gate.in_flight.size)
+  tally.note_in_flight(@gate.in_flight.size, tally.started)
   @tally = tally
   depth_before
 }

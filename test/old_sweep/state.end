@@ -1,0 +1,2 @@
+
+429783760 2306 8 2 1963
