@@ -1,5 +1,5 @@
 import tasks
-import server/scenarios { Peers, anonymous, set_peer, wait }
+import server/scenarios { Peers, anonymous, checkpoint, send_sigterm, set_peer, wait }
 import ./rig { FakeDevice, burst, command, patch_settings, send, with_server }
 
 with scenarios, Peers = FakeDevice {}
@@ -139,5 +139,34 @@ test "whatever fails, a command reaches the device at most once" {
       if reply.end is :status(200) { expect times == 1 }
       if reply.end is :status(503) { expect times == 0 }
     }
+  })
+}
+
+test "a shutdown sends commands for 8 s, and answers the rest with 503" {
+  with_server(() => {
+    fix_depth(1)
+    (replies, _) = tasks.all(
+      () => burst(20, 1s),
+      () => {
+        wait(500ms)
+        send_sigterm()
+      },
+    )
+
+    expect Peers.received.size == 9
+    for lba, reply in replies {
+      expect reply.status() == if Peers.received.has(command(1s, lba: lba)) { 200 } else { 503 }
+    }
+  })
+}
+
+test "the log doesn't say that a command timed out when its client left the line" {
+  with_server(() => {
+    fix_depth(1)
+    since = checkpoint()
+    impatient = anonymous().with_timeout(100ms)
+    for lba in [1, 2] { _ = impatient.post("/commands", command(1s, lba: lba)) }
+    wait(2s)
+    expect Peers.received == [command(1s, lba: 1)] and not since.was_logged("timed_out")
   })
 }
