@@ -1,6 +1,6 @@
 import tasks
 import server/scenarios { Peers, anonymous, checkpoint, send_sigterm, set_peer, wait }
-import ./rig { FakeDevice, burst, command, patch_settings, send, with_server }
+import ./rig { FakeDevice, burst, command, patch_settings, send, start_sweep, with_server }
 
 with scenarios, Peers = FakeDevice {}
 
@@ -168,5 +168,60 @@ test "the log doesn't say that a command timed out when its client left the line
     for lba in [1, 2] { _ = impatient.post("/commands", command(1s, lba: lba)) }
     wait(2s)
     expect Peers.received == [command(1s, lba: 1)] and not since.was_logged("timed_out")
+  })
+}
+
+type Seconds = Int where 0 <= it <= 25
+data Scripted { takes_s: Seconds, arrives_over_s: Seconds, is_refused: Bool }
+
+test "at a shutdown, each command gets the device's answer if it was sent, and otherwise 503" (
+  script: [Scripted; 4],
+  is_sweeping: Bool,
+) {
+  bodies = List.filled_by(script.size, lba => {
+    command(script[lba].takes_s * 1s, if script[lba].is_refused { 507 } else { 200 }, lba)
+  })
+
+  with_server(() => {
+    fix_depth(2)
+    if is_sweeping { expect start_sweep(`{"step_ms":100}`).status() == 201 }
+    (replies, _) = tasks.all(
+      () => tasks.map_index(script.size, lba => {
+        anonymous().with_slow_body(script[lba].arrives_over_s * 1s).post("/commands", bodies[lba])
+      }),
+      () => {
+        wait(500ms)
+        send_sigterm()
+      },
+    )
+
+    for lba, reply in replies {
+      if Peers.received.has(bodies[lba]) {
+        expect reply.body == bodies[lba]
+      } else {
+        expect reply.status() == 503
+      }
+    }
+  })
+}
+
+test "the log says that a command timed out in line just when it waited 30 s" {
+  (patience, is_shut_down) = (each(100ms, 29s, 31s), each(false, true))
+  with_server(() => {
+    fix_depth(1)
+    since = checkpoint()
+    _ = tasks.all(
+      () => burst(2, 20s),
+      () => {
+        wait(100ms)
+        anonymous().with_timeout(patience).post("/commands", command(1ms))
+      },
+      () => {
+        wait(1s)
+        if is_shut_down { send_sigterm() }
+      },
+    )
+
+    expect since.was_logged("queue_timed_out") == (patience > 30s and not is_shut_down)
   })
 }
