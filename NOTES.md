@@ -17,6 +17,7 @@
 9. A window in which the device answered busy never raises the depth.
 10. Only a 429 from the device counts as busy, and each counts once in `/status`.
 11. We never have more connections open to the device than the highest depth since we started.
+12. At a shutdown, every command that was never sent gets 503.
 
 ## Other rules
 Commands:
@@ -27,8 +28,10 @@ Commands:
 - A lower depth doesn't close the connections that it leaves idle. A later command closes them.
 - A command stops being in flight when its call times out or its connection breaks, or at a restart.
   The device may still be working on it, and then has more than the depth.
-- A shutdown goes on sending commands for about 8 s, and waits for those at the device. Any that are
-  still in line then get 504, though they weren't sent, and the exit code is 143.
+- A shutdown goes on sending commands for 8 s. Any that are in line then get 503, with the code
+  `shutting_down`. It waits for those at the device, passes their answers on, and exits with 0.
+- The log says `queue_timed_out` only of a command that waited its whole 30 s in line, and
+  `client_left` of one whose client left first.
 - Only the device's status and body are passed back. A body that it doesn't label as
   application/json is sent as application/octet-stream. A status outside 200 to 599 is an error.
 - A refusal stops the sending of its command. So a device that begins one, and won't finish it until

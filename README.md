@@ -44,10 +44,10 @@ engineer's browser.
 | `GET /events` | Server-sent `changed` events, which say to read the status again |
 | `GET /healthz` | 200 while it's serving |
 
-The proxy itself answers a command with 503 if it wasn't sent, because the device is unreachable or
-it waited 30 s in line. It answers 502 if the device's answer was lost or over 16 MiB, or was a
-success for a command that it hadn't taken whole. It answers 504 if no answer came in 30 s. After
-those two the command may have run.
+The proxy itself answers a command with 503 if it wasn't sent, because the device is unreachable, it
+waited 30 s in line or the proxy is shutting down. It's then safe to send it again. It answers 502 if
+the device's answer was lost or over 16 MiB, or was a success for a command that it hadn't taken
+whole. It answers 504 if no answer came in 30 s. After those two the command may have run.
 
 | Setting | Default | Range |
 |-|-|-|
@@ -179,6 +179,7 @@ the built program against real sockets (the scripts in test/). They alone cover:
 - That connections to the device never outnumber the highest depth.
 - Measuring latency, and the sliding p99 that engineers see.
 - Refusing what isn't a read or a write, the proxy's own error replies, and content types.
+- That every command that a shutdown leaves unsent gets 503, and every other its answer.
 - Saving settings and history, an entry's `busy`, the replies to changes that overlap, shutdowns and
   restarts, and opening older data.
 - Starting, canceling and interrupting a sweep, and keeping its moves out of history.

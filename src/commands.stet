@@ -11,7 +11,7 @@ import ./tally { Op }
 import ./traffic { Traffic }
 
 const max_wait_in_line = 30s
-const max_time_at_device = device.timeout + 1s
+pub const max_time_at_device = device.timeout + 1s
 
 pub fn add_routes(edit router: http.Router<()>) {
   options = http.Options {
@@ -42,9 +42,7 @@ fn forward(_: Anyone<NoLimit>, parsed: Command, body: http.Body) -> Response {
 
 fn send_in_turn(op: Op, command: [u8]) -> web.SendResult {
   claim Device.send.calls.size <= 1 and Traffic.arrive.calls.size <= 1
-  claim before Device.send(_, sent) {
-    sent == command and traffic.Place.wait_for_turn returned true
-  }
+  claim before Device.send(_, sent) { sent == command and traffic.Place.wait_for_turn returned :go }
 
   // A command goes only while its own ticket is in flight.
   claim before Device.send(_, _) {
@@ -63,12 +61,12 @@ fn send_in_turn(op: Op, command: [u8]) -> web.SendResult {
     after Device.send(_, _) returned _ { Traffic.leave called }
   }
 
-  // A command whose turn comes is sent, and one that fails here wasn't.
-  claim succeeds == traffic.Place.wait_for_turn returned true
+  // A command whose turn comes is sent, and one that fails here wasn't, and is told so.
+  claim succeeds == traffic.Place.wait_for_turn returned :go
   claim if succeeds {
     last Device.send returned outcome and identical(result, outcome)
   } else {
-    Device.send never called
+    Device.send never called and fails error.Error { status: 503, .. }
   }
 
   // Its latency is offered once, before it makes room. Otherwise a cut that was waiting for it
@@ -96,7 +94,12 @@ fn send_in_turn(op: Op, command: [u8]) -> web.SendResult {
   }
 
   place = Traffic.arrive()
-  if not place.wait_for_turn(max_wait_in_line) { fail error.new(503, code: "queue_timed_out") }
+  match place.wait_for_turn(max_wait_in_line) {
+    :go => {}
+    :timed_out => fail error.new(503, code: "queue_timed_out")
+    :closed => fail error.new(503, code: "shutting_down")
+    :canceled => fail error.new(503, code: "client_left")
+  }
 
   // The device goes on with a command whose client has left, so the command keeps its place.
   tasks.uncanceled(max_time_at_device, () => {

@@ -160,6 +160,22 @@ test "a shutdown sends commands for 8 s, and answers the rest with 503" {
   })
 }
 
+test "a client that's slow to send its command gets 503 at a shutdown, and doesn't hold it up" {
+  with_server(() => {
+    (reply, took) = tasks.all(
+      () => anonymous().with_slow_body(50s).post("/commands", command(1ms)),
+      () => {
+        wait(500ms)
+        started = Clock.monotonic()
+        send_sigterm()
+        Clock.monotonic() - started
+      },
+    )
+
+    expect reply.status() == 503 and took < 11s
+  })
+}
+
 test "the log doesn't say that a command timed out when its client left the line" {
   with_server(() => {
     fix_depth(1)

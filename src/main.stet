@@ -5,6 +5,7 @@ import client
 import net
 import settings
 import system
+import tasks
 import server/auth
 import server/http
 import server/saved_state
@@ -14,6 +15,7 @@ import ./dashboard
 import ./device { Device }
 import ./gate { Gate }
 import ./history
+import ./shutdown
 import ./state { database }
 import ./sweeper
 import ./sweeps
@@ -28,6 +30,9 @@ claim never uses Http.write except [Device.send]
 claim never uses Traffic.leave except [commands.send_in_turn]
 claim never uses Traffic.record except [commands.send_in_turn]
 claim never uses Traffic.count_sent except [commands.send_in_turn]
+
+// Only a shutdown closes the line.
+claim never uses Traffic.close_line except [shutdown.finish_commands]
 
 // Only the tuner takes samples or moves the depth, apart from a sweep's own moves.
 claim never uses Traffic.collect except [tuner.tune]
@@ -57,7 +62,7 @@ fn main() {
   port = settings.port("PORT") else 8080
   device =
     Device(settings.url("DEVICE_URL") else fail settings.invalid("DEVICE_URL", "is required"))
-  http_config = http.Config { max_body: 65_536 }
+  http_config = http.Config { max_body: 65_536, drain_timeout: shutdown.drain_timeout }
 
   // Check the settings first, since opening the data may upgrade it, and that can't be undone.
   http_config.validate(host)
@@ -66,7 +71,7 @@ fn main() {
     gate = Gate(database.state().settings, history.last_depth(database.state()), Clock.monotonic())
     last_sweep = sweeps.newest_id(database.state())
     with Traffic = LiveTraffic(gate, last_sweep), settings.Given = settings.give(device) {
-      serve(host, port, http_config)
+      tasks.cancel_when(() => serve(host, port, http_config), shutdown.finish_commands)
     }
   }
 }

@@ -13,6 +13,9 @@ import ./tuning { Depth, Settings }
 pub shared port Traffic = LiveTraffic {
   arrive,
   is_in_flight,
+  close_line,
+  is_closed,
+  is_idle,
   count_sent,
   record,
   leave,
@@ -40,6 +43,7 @@ pub type LiveTraffic {
   gate: Gate,
   last_ticket: Ticket = 0,
   busy_answers: Int = 0,
+  has_closed: Bool = false,  // A shutdown has closed the line, so no more commands are sent.
   uncollected: List<Sample> = [],
   uncollected_swept: List<Sample> = [],
   recent: Summary = Summary {},
@@ -157,6 +161,15 @@ fn LiveTraffic.is_in_flight(self, ticket: Ticket) -> Bool {
 
   @gate.in_flight.has(ticket)
 }
+
+fn LiveTraffic.close_line(edit self) {
+  @has_closed = true
+  for ticket in @gate.waiting { wake([ticket]) }
+}
+
+fn LiveTraffic.is_closed(self) -> Bool { @has_closed }
+
+fn LiveTraffic.is_idle(self) -> Bool { @gate.in_flight.is_empty() }
 
 fn LiveTraffic.count_sent(edit self) {
   claim if old @tally is some(before) { @tally is some(tally) and tally.sent == before.sent + 1 }
@@ -420,10 +433,16 @@ fn wake(tickets: [Ticket]) {
   for ticket in tickets { admitted.derive(ticket).wake_all() }
 }
 
-// Returns true once the command may go to the device, or false if it has to give up.
-pub fn Place.wait_for_turn(self, timeout: Duration) -> Bool {
-  claim if result { Traffic.is_in_flight(@ticket) returned true }
+// How a command's wait in line ended. It may go to the device only after `go`.
+pub type Turn = go | timed_out | closed | canceled
 
-  admitted.derive(@ticket).wait_until(timeout, () => Traffic.is_in_flight(@ticket))
-    and not tasks.is_canceled()
+pub fn Place.wait_for_turn(self, timeout: Duration) -> Turn {
+  claim if result == :go { Traffic.is_in_flight(@ticket) returned true }
+
+  _ = admitted.derive(@ticket)
+    .wait_until(timeout, () => Traffic.is_in_flight(@ticket) or Traffic.is_closed())
+
+  if tasks.is_canceled() { return :canceled }
+  if Traffic.is_closed() { return :closed }
+  if Traffic.is_in_flight(@ticket) { :go } else { :timed_out }
 }
