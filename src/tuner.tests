@@ -1,7 +1,8 @@
 import tasks
 import server/scenarios { Peers, Reply, anonymous, checkpoint, send_sigterm, set_peer, start, wait }
 import ./rig {
-  FakeDevice, burst, command, depth, patch_settings, send, start_at_depth, status, with_server,
+  FakeDevice, burst, command, depth, keep_busy, patch_settings, send, start_at_depth, status,
+  with_server,
 }
 
 with scenarios, Peers = FakeDevice {}
@@ -325,5 +326,45 @@ test "new settings neither hasten a second cut nor put it off" {
     expect depth() == 10
     wait(120ms)
     expect depth() == 5
+  })
+}
+
+// At a depth of 20 with 3 s windows and quick reads, sends two 429s 100 ms apart and then changes a
+// setting. The scene starts 200 ms after the first cut, and has 7 s.
+fn after_busy_and_change(change: Str, scene: fn()) {
+  with_server(() => {
+    start_at_depth(20)
+    expect patch_settings(`{"window_ms":3000,"target_us":200000}`).status() == 200
+    _ = tasks.all(
+      () => {
+        send_busy()
+        wait(100ms)
+        send_busy()
+        expect patch_settings(change).status() == 200
+        wait(100ms)
+        scene()
+      },
+      () => keep_busy(1, 20ms, 7200ms),
+    )
+  })
+}
+
+test "a busy answer outlasts new settings, and its cut comes a window after the last" {
+  (change, expected) = each((`{"target_us":100000}`, 5), (`{"cut_factor":0.8}`, 8))
+  after_busy_and_change(change, () => {
+    wait(2700ms)
+    expect depth() == 10
+    wait(200ms)
+    expect depth() == expected and status().int_at("busy") == 2
+    expect newest_entry().json_at("entries.0.busy") == "true"
+  })
+}
+
+test "at a new floor, that busy answer holds the depth for the window that the change began" {
+  after_busy_and_change(`{"floor":10}`, () => {
+    wait(5700ms)
+    expect depth() == 10
+    wait(400ms)
+    expect depth() == 11
   })
 }
