@@ -123,6 +123,10 @@ pub type Gate {
   }
   // Nothing else makes a window busy, or makes it forget that it was.
   claim every method except [note_busy, settle] { @busy == old @busy }
+  // A busy answer is remembered until its window has been judged, unless a sweep drops it.
+  claim every method except [resume] {
+    if old @busy is not none and (old @plan)?.ends_window() != true { @busy is not none }
+  }
 
 // Starts as near to `depth` as the settings allow.
 pub fn Gate.new(settings: Settings, depth: Depth, now: MonotonicTime) -> Gate {
