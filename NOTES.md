@@ -18,6 +18,7 @@
 10. Only a 429 from the device counts as busy, and each counts once in `/status`.
 11. We never have more connections open to the device than the highest depth since we started.
 12. At a shutdown, every command that was never sent gets 503.
+13. A window's busy answer outlasts new settings, and cuts are still at least a window apart.
 
 ## Other rules
 Commands:
@@ -69,8 +70,9 @@ Busy answers:
   settings or a sweep have come since, but a restart forgets it.
 - At the floor, its window runs to its end and leaves the depth alone.
 - It belongs to the window that it finishes in, as a sample does. So one that comes while a cut or
-  new settings wait, or whose command a sweep sent, only counts in `/status`. If settings or a sweep
-  drop a window whose cut wasn't due yet, that cut is dropped too.
+  new settings wait, or whose command a sweep sent, only counts in `/status`.
+- If new settings drop its window, the window that they begin counts as having had it, and any cut is
+  by their factor and floor. If a sweep drops its window before its cut is due, the cut is dropped.
 - An entry's `busy` is true for every cut of a window with a busy answer, even if its p99 was over the
   target too. At the floor, it's true only if the depth would otherwise have risen.
 - The entry and the log line for such a cut have the samples of the window so far, and the line ends

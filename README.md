@@ -126,7 +126,9 @@ The depth:
 
 Busy answers:
 - A window in which a call ended with a busy answer never raises the depth. Above the floor it ends
-  in a cut whatever its p99 is, unless new settings or a sweep drop the window first.
+  in a cut whatever its p99 is, unless it's dropped first.
+- If new settings drop it, the window that they begin has that busy answer. Only a sweep makes the
+  proxy forget one whose window hasn't been judged.
 - That cut is decided as soon as the call ends, unless the last cut is less than a window old.
 - `busy` in `/status` starts at 0, and goes up by one for each 429 from the device and for nothing
   else. A 429 to a sweep's command counts there, but doesn't affect tuning.

@@ -47,7 +47,8 @@ pub type Gate {
   pub readonly tuned_depth: Depth,  // Where tuning left the depth, which a sweep doesn't change.
   pub readonly mode: Mode = :tuning,
   pub readonly window_start: MonotonicTime,
-  pub readonly busy: Spell? = none,  // It's none until this window has had a busy answer.
+  // It's none until this window has had a busy answer. New settings pass it on to the next window.
+  pub readonly busy: Spell? = none,
   pub readonly last_cut: MonotonicTime? = none,  // When it landed.
   pub readonly plan: Plan? = none,
   pub readonly in_flight: Set<Ticket> = Set(),
@@ -122,7 +123,7 @@ pub type Gate {
     @plan == old @plan
   }
   // Nothing else makes a window busy, or makes it forget that it was.
-  claim every method except [note_busy, settle] { @busy == old @busy }
+  claim every method except [note_busy, settle, resume] { @busy == old @busy }
   // A busy answer is remembered until its window has been judged, unless a sweep drops it.
   claim every method except [resume] {
     if old @busy is not none and (old @plan)?.ends_window() != true { @busy is not none }
@@ -172,7 +173,9 @@ pub fn Gate.leave(edit self, ticket: Ticket) -> List<Ticket> {
 pub fn Gate.note_busy(edit self, now: MonotonicTime) {
   claim went_in_order([], old self, self)
   claim @busy
-    == if old @busy is some(before) {
+    == if old @plan is some(plan) and not plan.ends_window() {
+      old @busy
+    } else if old @busy is some(before) {
       Spell { first: min(before.first, now), last: max(before.last, now) }
     } else {
       Spell { first: now, last: now }
@@ -184,6 +187,8 @@ pub fn Gate.note_busy(edit self, now: MonotonicTime) {
     @plan == old @plan
   }
 
+  // No window runs while new settings wait, and the next mustn't inherit this answer.
+  if @plan is some(plan) and not plan.ends_window() { return }
   spell = @busy else Spell { first: now, last: now }
   @busy = Spell { first: min(spell.first, now), last: max(spell.last, now) }
   if @plan is none and @depth > @settings.floor and @window_left(now) == 0s {
@@ -323,17 +328,15 @@ pub fn Gate.settle(edit self, now: MonotonicTime) -> List<Ticket> {
     @window_start == if plan.window() is none or @depth < old @depth { now } else { plan.due }
   }
 
-  // Nor is a busy answer missed between two windows that meet, or held against a later one.
+  // Nor is a busy answer missed between two windows that meet, lost to new settings, or held
+  // against a window after the one that was judged by it.
   claim if old @plan is some(plan) and @plan is none {
-    @busy
-      == if old @busy is some(spell)
-          and spell.last >= plan.due
-          and plan.window() is not none
-          and @depth >= old @depth {
-            old @busy
-          } else {
-            none
-          }
+    if plan.window() is none
+        or (old @busy is some(spell) and spell.last >= plan.due and @depth >= old @depth) {
+      @busy == old @busy
+    } else {
+      @busy is none
+    }
   }
 
   // A cut comes a whole window after the last, and starts a new one. It takes a whole window too,
@@ -359,8 +362,12 @@ pub fn Gate.settle(edit self, now: MonotonicTime) -> List<Ticket> {
   // meet, so that no sample is missed.
   starts_afresh = plan.depth < @depth or plan.window() is none
   @window_start = if starts_afresh { now } else { plan.due }
-  if starts_afresh or (@busy is some(spell) and spell.last < plan.due) { @busy = none }
-  if plan.ends_window() and plan.depth < @depth { @last_cut = now }
+  if plan.ends_window() {
+    is_cut = plan.depth < @depth
+    if is_cut { @last_cut = now }
+    if is_cut or (@busy is some(spell) and spell.last < plan.due) { @busy = none }
+  }
+
   @depth = plan.depth
   @tuned_depth = plan.depth
   @settings = plan.settings
@@ -409,8 +416,13 @@ pub fn Gate.resume(edit self) -> List<Ticket> {
     @plan == old @plan
   }
 
+  // The window that the sweep dropped takes its busy answer with it, unless it has been judged.
+  claim @busy
+    == if old @mode != :tuning and (old @plan)?.ends_window() != true { none } else { old @busy }
+
   if @mode == :tuning { return [] }
   @mode = :tuning
+  if @plan?.ends_window() != true { @busy = none }
 
   // A plan that's already waiting starts from the tuned depth, and begins a window too.
   if @plan is none {

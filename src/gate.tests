@@ -240,3 +240,52 @@ test "settings that come as a sweep ends start from the tuned depth, and not the
   _ = gate.configure(settings)
   expect gate.plan?.depth == expected
 }
+
+// A gate that was cut to a depth of 8 at 1 s, and has 8 commands in flight.
+fn just_cut_gate() -> Gate {
+  var gate = busy_gate(depth: 16, commands: 8)
+  gate.end_window(at(1s), slow)
+  _ = gate.settle(at(1s))
+  gate
+}
+
+test "a busy answer outlasts any number of changes, and its cut keeps to the newest window" {
+  (window_ms, due) = each((10, 1.3s), (1000, 2s), (5000, 6s))
+  var gate = just_cut_gate()
+  gate.note_busy(at(1.1s))
+  _ = gate.configure(Settings { ..usual, target_us: 2000 })
+  _ = gate.settle(at(1.2s))
+  _ = gate.configure(Settings { ..usual, ceiling: 2 })  // It has to wait, and is replaced.
+  _ = gate.configure(Settings { ..usual, window_ms })
+  _ = gate.settle(at(1.3s))
+  expect gate.window_left(at(1.3s)) == due - 1.3s
+  gate.end_window(at(due), fast)
+  expect gate.plan?.depth == 4 and gate.plan?.is_for_busy == true
+}
+
+test "a busy answer that comes while settings wait is in no window" {
+  var gate = just_cut_gate()
+  _ = gate.configure(Settings { ..usual, ceiling: 7 })
+  gate.note_busy(at(1.1s))
+  _ = gate.leave(1)
+  _ = gate.settle(at(1.2s))
+  gate.end_window(at(2.2s), fast)
+  expect gate.depth == 7 and gate.plan?.depth == 7
+}
+
+test "a sweep drops a busy answer, even if new settings come before it, end it or follow it" {
+  changed = Settings { ..usual, ceiling: 63 }
+  moment = each(0..4)
+  var gate = just_cut_gate()
+  gate.note_busy(at(1.1s))
+  if moment == 0 { _ = gate.configure(changed) }
+  gate.hold()
+  if moment == 1 { _ = gate.configure(changed) }
+  if each(false, true) { _ = gate.settle(at(1.2s)) }
+  _ = gate.resume()
+  if each(false, true) { gate.note_busy(at(1.3s)) }
+  if moment == 2 { _ = gate.configure(changed) }
+  _ = gate.settle(at(1.4s))
+  gate.end_window(at(2.4s), fast)
+  expect gate.plan?.depth == 9
+}

@@ -68,7 +68,7 @@ pub type LiveTraffic {
   claim every method except [record, end_window, configure, settle, end_sweep] {
     @gate.plan == old @gate.plan
   }
-  claim every method except [record, settle] { @gate.busy == old @gate.busy }
+  claim every method except [record, settle, end_sweep] { @gate.busy == old @gate.busy }
   claim every method except [record] { @busy_answers == old @busy_answers }
   // Each command that's let in from the line is passed to `wake`.
   claim every method except [arrive] {
@@ -202,8 +202,12 @@ fn LiveTraffic.record(
 
   claim @busy_answers == old @busy_answers + if is_busy { 1 } else { 0 }
 
-  // Tuning hears of each busy answer but a sweep's, and no other answer touches the gate.
-  claim if is_busy and @tally is none and not @stragglers.has(ticket) {
+  // Tuning hears of each busy answer, unless it's a sweep's, or the depth is waiting to move for
+  // settings or after a sweep. No other answer touches the gate.
+  claim if is_busy
+      and @tally is none
+      and not @stragglers.has(ticket)
+      and (old @gate.plan)?.ends_window() != false {
     any Clock.monotonic() returned finished {
       @gate.busy is some(spell)
         and spell.first <= finished <= spell.last
