@@ -1,5 +1,7 @@
 # Reviews
 
+Bugs 1 and 2 and gaps 1, 8 and 12 have since been fixed, and the owner has settled gap 11 as built.
+
 ## 2027-01-07, at b860a15
 
 I ran the built program against scripted devices on real sockets, and against one written with Go's
