@@ -45,9 +45,12 @@ engineer's browser.
 | `GET /healthz` | 200 while it's serving |
 
 The proxy itself answers a command with 503 if it wasn't sent, because the device is unreachable, it
-waited 30 s in line or the proxy is shutting down. It's then safe to send it again. It answers 502 if
-the device's answer was lost or over 16 MiB, or was a success for a command that it hadn't taken
+waited 30 s in line or the proxy is shutting down. It's then safe to send it again. It answers 502
+if the device's answer was lost or over 16 MiB, or was a success for a command that it hadn't taken
 whole. It answers 504 if no answer came in 30 s. After those two the command may have run.
+
+At SIGTERM it goes on sending commands for 8 s, and then waits for those at the device. So with a
+slow device, a shutdown can take up to 40 s.
 
 | Setting | Default | Range |
 |-|-|-|
@@ -126,7 +129,7 @@ The depth:
 
 Busy answers:
 - A window in which a call ended with a busy answer never raises the depth. Above the floor it ends
-  in a cut whatever its p99 is, unless it's dropped first.
+  in a cut whatever its p99 is, unless new settings or a sweep drop the window first.
 - If new settings drop it, the window that they begin has that busy answer. Only a sweep makes the
   proxy forget one whose window hasn't been judged.
 - That cut is decided as soon as the call ends, unless the last cut is less than a window old.

@@ -201,6 +201,7 @@ test "at a shutdown, each command gets the device's answer if it was sent, and o
   with_server(() => {
     fix_depth(2)
     if is_sweeping { expect start_sweep(`{"step_ms":100}`).status() == 201 }
+    killed = Clock.monotonic() + 500ms + 30s  // A scene waits no longer for the exit.
     (replies, _) = tasks.all(
       () => tasks.map_index(script.size, lba => {
         anonymous().with_slow_body(script[lba].arrives_over_s * 1s).post("/commands", bodies[lba])
@@ -212,10 +213,10 @@ test "at a shutdown, each command gets the device's answer if it was sent, and o
     )
 
     for lba, reply in replies {
-      if Peers.received.has(bodies[lba]) {
-        expect reply.body == bodies[lba]
-      } else {
-        expect reply.status() == 503
+      match Peers.received.find(bodies[lba]) {
+        none => expect reply.status() == 503
+        some(nth) if Peers.spans[nth].1 < killed => expect reply.body == bodies[lba]
+        some(_) => expect reply.end is not :status(_)
       }
     }
   })
