@@ -35,8 +35,6 @@ Commands:
   `client_left` of one whose client left first.
 - Only the device's status and body are passed back. A body that it doesn't label as
   application/json is sent as application/octet-stream. A status outside 200 to 599 is an error.
-- A refusal stops the sending of its command. So a device that begins one, and won't finish it until
-  it has read the rest of a large write, stalls that write for 30 s, and the client gets 502.
 - An answer that ends only by the connection closing is passed on as whole, as HTTP says. So if such
   a device dies halfway through a read, the client gets 200 and half of the data.
 

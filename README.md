@@ -106,6 +106,20 @@ commands.
 A step's samples are kept in memory until it ends, as a window's are. If there's too little memory
 to sort them, the sweep is interrupted and tuning goes on.
 
+## Limits
+
+- A device may begin a refusal of a large write, and not finish it until it has read the rest of the
+  write. The proxy has stopped sending by then, so that write stalls for 30 s, and its client gets
+  502. The depth can rise meanwhile, even if the refusal is a 429.
+- A device's 206 with an empty body reaches the client as 500.
+- The proxy never asks for a compressed answer. One that's gzipped anyway reaches the client still
+  compressed, with no `content-encoding`, and labeled as JSON if the device called it that.
+- A client that closes its sending side after its command, and then waits for the answer, is taken
+  to have left. Unless its command is at the device by then, it isn't sent, and the client gets 504.
+- If the proxy is killed while new settings wait, it restarts with them in force, but history has no
+  entry for that change. So its newest entry can show a depth that's over the ceiling.
+- Other clients' large commands add to a read's latency, since they share the proxy's one core.
+
 ## What's proved, and what's only tested
 
 `stet prove --thorough` checks the proofs, and `stet test --thorough --scripts` runs the tests.
