@@ -24,8 +24,8 @@ Open http://127.0.0.1:8080 to watch the depth and latency, run a sweep or change
     curl 127.0.0.1:8080/sweeps --json '{"depths":[1,2,4,8,32],"label":"fw 2.1"}'
 
 `HOST` and `PORT` say where it listens, and `DATA` is the folder for its settings, history and
-sweeps (`data` by default). Each change of depth is logged, with the p99 of any window that made it,
-and with `busy=1` if a busy answer did.
+sweeps (`data` by default). Each change of depth is logged, even a sweep's. The line has the p99 of
+any window that made the change, and ends in `busy=1` if a busy answer did.
 **Nobody signs in, so anyone who can reach the proxy can write to the device.** If `HOST` isn't a
 loopback address, set `HOSTS` to the proxy's names, or another site's page could reach it through an
 engineer's browser.
@@ -49,8 +49,9 @@ waited 30 s in line or the proxy is shutting down. It's then safe to send it aga
 if the device's answer was lost or over 16 MiB, or was a success for a command that it hadn't taken
 whole. It answers 504 if no answer came in 30 s. After those two the command may have run.
 
-At SIGTERM it goes on sending commands for 8 s, and then waits for those at the device. So with a
-slow device, a shutdown can take up to 40 s.
+At SIGTERM it goes on sending commands for 8 s. Any that are still in line then get 503, with the
+`error` `shutting_down`. It waits for those at the device, passes their answers on, and exits with 0.
+So with a slow device, a shutdown can take up to 40 s.
 
 | Setting | Default | Range |
 |-|-|-|
@@ -111,6 +112,8 @@ to sort them, the sweep is interrupted and tuning goes on.
 - A device may begin a refusal of a large write, and not finish it until it has read the rest of the
   write. The proxy has stopped sending by then, so that write stalls for 30 s, and its client gets
   502. The depth can rise meanwhile, even if the refusal is a 429.
+- An answer that ends only by its connection closing is passed on as whole, as HTTP says. So if such
+  a device dies halfway through a read, the client gets 200 and half of the data.
 - A device's 206 with an empty body reaches the client as 500.
 - The proxy never asks for a compressed answer. One that's gzipped anyway reaches the client still
   compressed, with no `content-encoding`, and labeled as JSON if the device called it that.
