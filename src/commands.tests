@@ -187,6 +187,33 @@ test "the log doesn't say that a command timed out when its client left the line
   })
 }
 
+test "a shutdown answers the command at the device, refuses the one in line, and exits with 0" {
+  with_server(() => {
+    expect patch_settings(`{"target_us":200000,"ceiling":1}`).status() == 200
+    since = checkpoint()
+    _ = tasks.all(
+      () => { expect send(command(10s)).status() == 200 },
+      () => {
+        wait(50ms)
+        tasks.all(
+          () => anonymous().with_timeout(100ms).post("/commands", command(1ms)),
+          () => {
+            refused = send(command(1ms))
+            expect refused.status() == 503 and refused.text_at("error") == "shutting_down"
+          },
+        )
+      },
+      () => {
+        wait(500ms)
+        expect since.was_logged("client_left")
+        send_sigterm()
+      },
+    )
+
+    expect Peers.received == [command(10s)] and since.exit_codes() == [0]
+  })
+}
+
 type Seconds = Int where 0 <= it <= 25
 data Scripted { takes_s: Seconds, arrives_over_s: Seconds, is_refused: Bool }
 

@@ -57,6 +57,14 @@ test "history has the settings and the windows with samples, newest first, in pa
   })
 }
 
+test "a page has 1 to 1,000 entries" {
+  with_server(() => {
+    for (limit, expected) in [(0, 400), (1, 200), (1000, 200), (1001, 400)] {
+      expect anonymous().get("/history?limit={limit}").status() == expected
+    }
+  })
+}
+
 test "after a power loss, tuning goes on from the depth that it had reached" {
   with_server(() => {
     start_at_depth(7)

@@ -87,6 +87,13 @@ pub fn start_at_depth(depth: Int) {
   expect patch_settings(`{"floor":1}`).status() == 200
 }
 
+// Starts a window of this length at a depth of 20, with a target of 200 ms and bounds of 1 and 64.
+pub fn stand_at_20(window: Duration) {
+  expect patch_settings(`{"target_us":200000,"floor":20,"ceiling":20}`).status() == 200
+  expect patch_settings("\{\"floor\":1,\"ceiling\":64,\"window_ms\":{window.ms()}\}").status()
+    == 200
+}
+
 pub fn start_sweep(body: Str) -> Reply { anonymous().post("/sweeps", body) }
 
 pub fn get_sweep(id: Int) -> Reply { anonymous().get("/sweeps/{id}") }

@@ -53,6 +53,15 @@ test "a bad sweep is refused, and starts nothing" {
   })
 }
 
+test "while a sweep runs, a bad request for another gets 400 and a good one gets 409" {
+  with_server(() => {
+    expect start_sweep(`{}`).status() == 201
+    for bad in [`{"depths":[65]}`, `{"label":null}`, ""] { expect start_sweep(bad).status() == 400 }
+    expect start_sweep(`{}`).status() == 409
+    expect listed() == 1 and get_sweep(1).text_at("state") == "running"
+  })
+}
+
 test "the largest sweep is accepted" {
   with_server(() => {
     depths = List.filled_by(32, at => at + 33)

@@ -1,8 +1,8 @@
 import tasks
 import server/scenarios { Peers, Reply, anonymous, checkpoint, send_sigterm, set_peer, start, wait }
 import ./rig {
-  FakeDevice, burst, command, depth, keep_busy, patch_settings, send, start_at_depth, status,
-  with_server,
+  FakeDevice, burst, command, depth, keep_busy, patch_settings, send, stand_at_20, start_at_depth,
+  status, with_server,
 }
 
 with scenarios, Peers = FakeDevice {}
@@ -66,6 +66,19 @@ test "short windows end on time, and each adds one" {
   })
 }
 
+test "a patch that changes no value doesn't start the window again" {
+  with_server(() => {
+    stand_at_20(window: 2s)
+    expect send(command(1ms)).status() == 200
+    wait(1500ms)
+    before = anonymous().get("/history").int_at("entries.size")
+    expect patch_settings(`{"target_us":200000,"window_ms":2000}`).status() == 200
+    wait(800ms)
+    expect depth() == 21 and anonymous().get("/history").int_at("entries.size") == before + 1
+    expect newest_entry().int_at("entries.0.window.samples") == 1
+  })
+}
+
 test "time in line isn't latency" {
   with_server(() => {
     start_at_depth(1)
@@ -88,6 +101,19 @@ test "quick failures don't raise the depth, and a timeout cuts it" {
     _ = send(command(1ms))
     wait(2s)
     expect depth() == 4
+  })
+}
+
+test "quick failures don't stop the one success among them from raising the depth" {
+  with_server(() => {
+    stand_at_20(window: 1s)
+    for _ in 0..9 { expect send(command(1ms, status: 503)).status() == 503 }
+    expect send(command(1ms)).status() == 200
+    wait(1200ms)
+    expect depth() == 21 and status().int_at("busy") == 0
+    entry = newest_entry()
+    expect entry.int_at("entries.0.depth") == 21 and entry.int_at("entries.0.window.samples") == 1
+    expect entry.json_at("entries.0.busy") == "false"
   })
 }
 
@@ -246,6 +272,21 @@ test "a busy answer reaches its client and cuts the depth at once, which outlast
     send_sigterm()
     start([])
     expect depth() == 10 and status().int_at("busy") == 0 and newest_entry().body == entry.body
+  })
+}
+
+test "a restart forgets the last cut, so the next busy answer cuts at once" {
+  with_server(() => {
+    stand_at_20(window: 1m)
+    send_busy()
+    wait(50ms)
+    expect depth() == 10
+
+    send_sigterm()
+    start([])
+    send_busy()
+    wait(50ms)
+    expect depth() == 5 and status().int_at("busy") == 1
   })
 }
 
