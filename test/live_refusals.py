@@ -1,36 +1,34 @@
 #!/usr/bin/env python3
 """Runs the built proxy against a device that answers a large write without reading it."""
-import contextlib
 import json
 import time
 
 from socket_rig import (
-    QUEUE_FULL, Device, answer, call, configure, get, proxy_for, read_head, wait_until,
+    QUEUE_FULL, Device, answer, call, get, history, proxy_for, read_head, stand_at, wait_until,
 )
 
-WRITE = json.dumps({"op": "write", "data": "A" * 1_398_104})
+CLOSE = "connection: close\r\n"
 
 
-@contextlib.contextmanager
-def proxy_at_depth_20(window_ms, status, closes_after):
+def write_of(size):
+    return json.dumps({"op": "write", "data": "A" * size})
+
+
+WRITE = write_of(1_398_104)  # 1 MiB, in base64.
+
+
+def device_that_reads_no_body(status, closes_after, headers=CLOSE):
     def serve(connection, stream):
         read_head(stream)
-        connection.sendall(answer(status, QUEUE_FULL, "connection: close\r\n"))
+        connection.sendall(answer(status, QUEUE_FULL, headers))
         time.sleep(closes_after)
 
-    with proxy_for(Device(serve)):
-        configure(floor=20, ceiling=20)
-        configure(floor=1, ceiling=64, window_ms=window_ms)
-        wait_until(lambda: len(history()) == 3, seconds=5)
-        yield
-
-
-def history():
-    return get("/history")["entries"]
+    return Device(serve)
 
 
 def test_busy_answer():
-    with proxy_at_depth_20(window_ms=60_000, status=429, closes_after=60):
+    with proxy_for(device_that_reads_no_body(429, closes_after=60)):
+        stand_at(20, window_ms=60_000)
         assert call("POST", "/commands", WRITE, timeout=1) == (429, QUEUE_FULL)
         wait_until(lambda: get("/status")["depth"] == 10, seconds=1)
         assert get("/status")["in_flight"] == 0
@@ -39,15 +37,18 @@ def test_busy_answer():
 
 
 def test_other_refusal():
-    with proxy_at_depth_20(window_ms=1000, status=507, closes_after=60):
+    with proxy_for(device_that_reads_no_body(507, closes_after=60)):
+        stand_at(20)
         assert call("POST", "/commands", WRITE, timeout=1) == (507, QUEUE_FULL)
         time.sleep(3)
         assert get("/status")["depth"] == 20 and len(history()) == 3, history()
 
 
 def test_success():
-    with proxy_at_depth_20(window_ms=1000, status=200, closes_after=2):
-        assert call("POST", "/commands", WRITE)[0] == 502
+    for write, closes_after, headers in [(WRITE, 2, CLOSE), (write_of(1_900_000), 0.2, "")]:
+        with proxy_for(device_that_reads_no_body(200, closes_after, headers)):
+            stand_at(20)
+            assert call("POST", "/commands", write)[0] == 502
 
 
 test_busy_answer()

@@ -68,6 +68,19 @@ def configure(**settings):
     assert call("PATCH", "/settings", json.dumps(settings))[0] == 200
 
 
+def stand_at(depth, **settings):
+    """Brings a fresh proxy to this depth, with bounds of 1 and 64 unless others are given."""
+    configure(floor=depth, ceiling=depth)
+    configure(**{"floor": 1, "ceiling": 64, **settings})
+    # These two changes and `proxy_for`'s each have an entry, which is saved after the reply.
+    wait_until(lambda: len(history()) == 3, seconds=5)
+
+
+def history():
+    """Returns the entries, newest first."""
+    return get("/history?limit=1000")["entries"]
+
+
 def wait_until(condition, seconds):
     deadline = time.monotonic() + seconds
     while not condition():
@@ -75,38 +88,52 @@ def wait_until(condition, seconds):
         time.sleep(0.02)
 
 
+def environment_with(**variables):
+    """Returns this script's environment with those changes. None unsets a variable."""
+    return {name: value for name, value in {**os.environ, **variables}.items() if value is not None}
+
+
 @contextlib.contextmanager
-def proxy_for(device):
-    """Runs a proxy that's allowed four cores, with no saved data and a target of 200 ms."""
+def proxy_for(device, **variables):
+    """Runs a proxy that's allowed four cores, with no saved data and a target of 200 ms.
+
+    If the test passes, the proxy then has to shut down cleanly.
+    """
     with tempfile.TemporaryDirectory(dir=".") as folder:
-        environment = {
-            **os.environ,
+        usual = {
             "DATA": os.path.join(folder, "data"),
             "DEVICE_URL": f"http://127.0.0.1:{device.listener.getsockname()[1]}/nvme0",
             "STET_CORES": "4",
         }
+        environment = environment_with(**{**usual, **variables})
         proxy = subprocess.Popen([os.environ["PROGRAM"]], env=environment, stdout=subprocess.PIPE)
         try:
             assert proxy.stdout.readline().startswith(b"ready")
             configure(target_us=200_000)
             yield proxy
+            proxy.terminate()
+            assert proxy.wait(15) == 0
         finally:
             proxy.kill()
             proxy.wait()
 
 
+def read_successfully(_client):
+    reply = call("POST", "/commands", '{"op":"read"}')
+    assert reply[0] == 200, reply
+
+
 @contextlib.contextmanager
-def steady_clients(count):
-    """Has each client keep one read outstanding, which has to succeed."""
+def steady_clients(count, send=read_successfully):
+    """Has each client call `send` with its own number, again and again."""
     stop = threading.Event()
 
-    def keep_reading():
+    def keep_sending(client):
         while not stop.is_set():
-            reply = call("POST", "/commands", '{"op":"read"}')
-            assert reply[0] == 200, reply
+            send(client)
 
     with ThreadPoolExecutor(count) as pool:
-        clients = [pool.submit(keep_reading) for _ in range(count)]
+        clients = [pool.submit(keep_sending, client) for client in range(count)]
         try:
             yield
         finally:
