@@ -5,8 +5,8 @@
 // `configure` makes a plan, which holds new commands back at once if it's for a lower depth.
 // `settle` carries it out when the commands in flight fit.
 //
-// A busy answer can't wait for its window's p99 to be worked out, so `note_busy` plans the cut
-// itself, and `end_window` then adds the p99.
+// A busy answer can't wait for its window's p99 to be worked out, so `note_busy` plans an unjudged
+// cut, which holds commands back until `end_window` replaces it with one that can land.
 //
 // A sweep calls `hold` and `start_step` in turn, and then `resume`, which plans the way back.
 must only panic explicitly
@@ -17,23 +17,20 @@ import ./tuning { Depth, Settings }
 // Stands for one command, from when it arrives until it has been answered or given up.
 pub type Ticket = Int
 
-pub type Reason = window(Summary) | busy | new_settings | end_of_sweep
+// Why a plan was made. The first two hold the summary of the window that was judged.
+pub type Reason =
+  | p99(Summary)          // The window's p99 decided the depth.
+  | busy_answer(Summary)  // A busy answer caused a cut, or prevented a rise.
+  | unjudged_cut          // A busy answer called for a cut, and its window's p99 isn't known yet.
+  | new_settings
+  | end_of_sweep
 
-pub data Plan {
-  depth: Depth,
-  settings: Settings,
-  reason: Reason,
-  due: MonotonicTime,
-  is_for_busy: Bool = false,  // A busy answer caused its cut, or prevented a rise.
-}
+pub data Plan { depth: Depth, settings: Settings, reason: Reason, due: MonotonicTime }
 
-// The window that called for the plan, if one did.
+// The window that was judged to make the plan, if one was.
 pub fn Plan.window(self) -> Summary? {
-  if @reason is :window(window) { window } else { none }
+  if @reason is :p99(window) | :busy_answer(window) { window } else { none }
 }
-
-// Whether a window called for the plan, even one whose p99 isn't known yet.
-pub fn Plan.ends_window(self) -> Bool { @reason is :window(_) | :busy }
 
 // A sweep holds every new command back, except while one of its steps is sending.
 pub type Mode = tuning | holding | stepping
@@ -58,9 +55,7 @@ pub type Gate {
   claim @settings.floor <= @depth <= @settings.ceiling
   claim @settings.floor <= @tuned_depth <= @settings.ceiling
   // No window runs or ends at a sweep's depth, and nothing moves the depth under a step.
-  claim if (@mode == :tuning and @plan is none) or @plan?.ends_window() == true {
-    @depth == @tuned_depth
-  }
+  claim if (@mode == :tuning and @plan is none) or @is_ending_window() { @depth == @tuned_depth }
   claim if @mode == :stepping { @plan is none }
   claim every method {
     if @mode == :holding {
@@ -88,28 +83,24 @@ pub type Gate {
   // answer, and only a cut comes early. New settings move the depth only as far as their nearer
   // bound, and a sweep's end only puts it back.
   claim if @plan is some(plan) {
-    if plan.is_for_busy {
-      plan.ends_window()
-        and plan.settings == @settings
-        and @was_busy_by(plan.due)
-        and plan.depth == @settings.cut(@depth)
-        and (plan.depth < @depth
-          or (plan.reason != :busy and plan.due - @window_start >= @settings.window()))
-    } else if plan.reason is :window(window) {
-      plan.settings == @settings
-        and plan.due - @window_start >= @settings.window()
+    match plan.reason {
+      :p99(window) => plan.due - @window_start >= @settings.window()
         and plan.depth == @settings.next_depth(@depth, window.p99_us)
-    } else {
-      plan.depth == min(max(@tuned_depth, plan.settings.floor), plan.settings.ceiling)
-        and (plan.reason == :new_settings
-          or (plan.reason == :end_of_sweep and plan.settings == @settings))
+      :busy_answer(_) => @was_busy_by(plan.due)
+        and plan.depth == @settings.cut(@depth)
+        and (plan.depth < @depth or plan.due - @window_start >= @settings.window())
+      :unjudged_cut =>
+        @was_busy_by(plan.due) and plan.depth == @settings.cut(@depth) and plan.depth < @depth
+      :new_settings | :end_of_sweep =>
+        plan.depth == min(max(@tuned_depth, plan.settings.floor), plan.settings.ceiling)
     }
   }
+  claim if @plan is some(plan) and plan.reason != :new_settings { plan.settings == @settings }
   // With the claim on `settle`, these keep any two cuts a whole window apart.
   claim every method { @window_start >= old @window_start }
   claim if @last_cut is some(cut) {
     cut <= @window_start
-      and if @plan is some(plan) and plan.ends_window() { plan.due - cut >= @settings.window() }
+      and if @plan is some(plan) and @is_ending_window() { plan.due - cut >= @settings.window() }
   }
   claim every method except [settle] {
     @tuned_depth == old @tuned_depth
@@ -126,7 +117,7 @@ pub type Gate {
   claim every method except [note_busy, settle, resume] { @busy == old @busy }
   // A busy answer is remembered until its window has been judged, unless a sweep drops it.
   claim every method except [resume] {
-    if old @busy is not none and (old @plan)?.ends_window() != true { @busy is not none }
+    if old @busy is not none and not (old self).is_ending_window() { @busy is not none }
   }
 
 // Starts as near to `depth` as the settings allow.
@@ -137,6 +128,18 @@ pub fn Gate.new(settings: Settings, depth: Depth, now: MonotonicTime) -> Gate {
 
   nearest = settings.nearest_depth(depth)
   Gate { settings, depth: nearest, tuned_depth: nearest, window_start: now }
+}
+
+// Whether a plan is waiting that ends the window, whether or not that has been judged yet.
+pub fn Gate.is_ending_window(self) -> Bool {
+  @plan is some(plan) and plan.reason is :p99(_) | :busy_answer(_) | :unjudged_cut
+}
+
+// Whether a plan is waiting that begins a new window without judging the last.
+pub fn Gate.is_dropping_window(self) -> Bool {
+  claim result == (@plan is not none and not @is_ending_window())
+
+  @plan is some(plan) and plan.reason is :new_settings | :end_of_sweep
 }
 
 // Puts a command in flight if there's room, and otherwise at the back of the line.
@@ -173,7 +176,7 @@ pub fn Gate.leave(edit self, ticket: Ticket) -> List<Ticket> {
 pub fn Gate.note_busy(edit self, now: MonotonicTime) {
   claim went_in_order([], old self, self)
   claim @busy
-    == if old @plan is some(plan) and not plan.ends_window() {
+    == if (old self).is_dropping_window() {
       old @busy
     } else if old @busy is some(before) {
       Spell { first: min(before.first, now), last: max(before.last, now) }
@@ -182,20 +185,20 @@ pub fn Gate.note_busy(edit self, now: MonotonicTime) {
     }
 
   claim if old @plan is none and @mode == :tuning and @can_cut_at(now) {
-    @plan is some(plan) and plan.reason == :busy and plan.due == now + 1us
+    @plan is some(plan) and plan.reason == :unjudged_cut and plan.due == now + 1us
   } else {
     @plan == old @plan
   }
 
   // No window runs while new settings wait, and the next mustn't inherit this answer.
-  if @plan is some(plan) and not plan.ends_window() { return }
+  if @is_dropping_window() { return }
   spell = @busy else Spell { first: now, last: now }
   @busy = Spell { first: min(spell.first, now), last: max(spell.last, now) }
   if @plan is none and @depth > @settings.floor and @window_left(now) == 0s {
     // A window leaves out the instant that it ends at, and this answer may be one of its samples.
     due = now + 1us
     depth = @settings.cut(@depth)
-    @plan = Plan { depth, settings: @settings, reason: :busy, due, is_for_busy: true }
+    @plan = Plan { depth, settings: @settings, reason: :unjudged_cut, due }
   }
 }
 
@@ -213,7 +216,7 @@ fn Gate.was_busy_by(self, now: MonotonicTime) -> Bool {
 // Returns how long it is until this window can be judged, or none if it has been, or was dropped.
 pub fn Gate.window_left(self, now: MonotonicTime) -> Duration? {
   if @plan is some(plan) {
-    return if plan.reason == :busy { max(plan.due - now, 0s) } else { none }
+    return if plan.reason == :unjudged_cut { max(plan.due - now, 0s) } else { none }
   }
 
   if @mode != :tuning { return none }
@@ -233,7 +236,7 @@ pub fn Gate.end_window(edit self, now: MonotonicTime, window: Summary) {
   claim went_in_order([], old self, self)
   spec was_busy = old @busy is some(spell) and spell.first <= now
   spec is_over = if old @plan is some(waiting) {
-    waiting.reason == :busy and now >= waiting.due
+    waiting.reason == :unjudged_cut and now >= waiting.due
   } else {
     old @mode == :tuning
       and (now - old @window_start >= (old @settings).window()
@@ -248,7 +251,7 @@ pub fn Gate.end_window(edit self, now: MonotonicTime, window: Summary) {
         } else {
           @settings.next_depth(@depth, window.p99_us)
         }
-      and plan.reason == :window(window)
+      and (plan.reason == :p99(window) or plan.reason == :busy_answer(window))
       and plan.due == now
   } else {
     @plan == old @plan
@@ -259,16 +262,23 @@ pub fn Gate.end_window(edit self, now: MonotonicTime, window: Summary) {
 
   // A busy answer is blamed for just the cuts that it called for, and the rises that it prevented.
   claim if is_over and @plan is some(plan) {
-    plan.is_for_busy
+    (plan.reason is :busy_answer(_))
       == (was_busy
         and (plan.depth < @depth or @settings.next_depth(@depth, window.p99_us) > @depth))
   }
 
   if @window_left(now) != 0s { return }
   by_p99 = @settings.next_depth(@depth, window.p99_us)
-  is_for_busy = @was_busy_by(now) and (@depth > @settings.floor or by_p99 > @depth)
-  depth = if is_for_busy { @settings.cut(@depth) } else { by_p99 }
-  @plan = Plan { depth, settings: @settings, reason: :window(window), due: now, is_for_busy }
+  @plan = if @was_busy_by(now) and (@depth > @settings.floor or by_p99 > @depth) {
+    Plan {
+      depth: @settings.cut(@depth),
+      settings: @settings,
+      reason: :busy_answer(window),
+      due: now,
+    }
+  } else {
+    Plan { depth: by_p99, settings: @settings, reason: :p99(window), due: now }
+  }
 }
 
 // The settings that will be in force once any plan has been carried out.
@@ -277,7 +287,7 @@ pub fn Gate.planned_settings(self) -> Settings { @plan?.settings else @settings 
 // Whether `configure` would make a plan. It replaces a plan for other settings, but a window's plan
 // has to be carried out first, and a sweep's step has to stop sending.
 pub fn Gate.would_adopt(self, settings: Settings) -> Bool {
-  @mode != :stepping and @plan?.ends_window() != true and settings != @planned_settings()
+  @mode != :stepping and not @is_ending_window() and settings != @planned_settings()
 }
 
 // Returns any commands that only the replaced plan was holding back.
@@ -286,7 +296,7 @@ pub fn Gate.configure(edit self, settings: Settings) -> List<Ticket> {
 
   // It never displaces a window's plan, or starts the window again for the same settings.
   claim if @mode != :stepping
-      and (old @plan)?.ends_window() != true
+      and not (old self).is_ending_window()
       and settings != ((old @plan)?.settings else @settings) {
     @plan is some(plan)
       and plan.settings == settings
@@ -303,14 +313,17 @@ pub fn Gate.configure(edit self, settings: Settings) -> List<Ticket> {
 }
 
 pub fn Gate.can_settle(self, now: MonotonicTime) -> Bool {
-  @plan is some(plan) and plan.reason != :busy and @in_flight.size <= plan.depth and now >= plan.due
+  @plan is some(plan)
+    and plan.reason != :unjudged_cut
+    and @in_flight.size <= plan.depth
+    and now >= plan.due
 }
 
 // Carries out the plan if it can, and starts the next window. Returns the commands that then go.
 pub fn Gate.settle(edit self, now: MonotonicTime) -> List<Ticket> {
   claim went_in_order(result, old self, self)
   claim if old @plan is some(plan)
-      and plan.reason != :busy
+      and plan.reason != :unjudged_cut
       and old @in_flight.size <= plan.depth
       and now >= plan.due {
     @depth == plan.depth
@@ -325,13 +338,14 @@ pub fn Gate.settle(edit self, now: MonotonicTime) -> List<Ticket> {
   // No sample is missed between two windows, unless a cut, new settings or a sweep came between
   // them.
   claim if old @plan is some(plan) and @plan is none {
-    @window_start == if plan.window() is none or @depth < old @depth { now } else { plan.due }
+    @window_start
+      == if (old self).is_dropping_window() or @depth < old @depth { now } else { plan.due }
   }
 
   // Nor is a busy answer missed between two windows that meet, lost to new settings, or held
   // against a window after the one that was judged by it.
   claim if old @plan is some(plan) and @plan is none {
-    if plan.window() is none
+    if (old self).is_dropping_window()
         or (old @busy is some(spell) and spell.last >= plan.due and @depth >= old @depth) {
       @busy == old @busy
     } else {
@@ -360,9 +374,10 @@ pub fn Gate.settle(edit self, now: MonotonicTime) -> List<Ticket> {
 
   // What finished while a plan waited says nothing about its depth or its settings. Other windows
   // meet, so that no sample is missed.
-  starts_afresh = plan.depth < @depth or plan.window() is none
+  starts_afresh = plan.depth < @depth or @is_dropping_window()
+  is_ending = @is_ending_window()
   @window_start = if starts_afresh { now } else { plan.due }
-  if plan.ends_window() {
+  if is_ending {
     is_cut = plan.depth < @depth
     if is_cut { @last_cut = now }
     if is_cut or (@busy is some(spell) and spell.last < plan.due) { @busy = none }
@@ -418,11 +433,11 @@ pub fn Gate.resume(edit self) -> List<Ticket> {
 
   // The window that the sweep dropped takes its busy answer with it, unless it has been judged.
   claim @busy
-    == if old @mode != :tuning and (old @plan)?.ends_window() != true { none } else { old @busy }
+    == if old @mode != :tuning and not (old self).is_ending_window() { none } else { old @busy }
 
   if @mode == :tuning { return [] }
+  if not @is_ending_window() { @busy = none }
   @mode = :tuning
-  if @plan?.ends_window() != true { @busy = none }
 
   // A plan that's already waiting starts from the tuned depth, and begins a window too.
   if @plan is none {

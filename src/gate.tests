@@ -108,8 +108,9 @@ test "newer settings replace those that are waiting, but not a cut" {
 test "a window with a busy answer ends in a cut, whatever its p99" {
   var gate = busy_gate(depth: 7, commands: 0)
   gate.note_busy(at(500ms))
-  gate.end_window(at(1s), each(fast, slow, Summary { samples: 1, p99_us: 1000 }, Summary {}))
-  expect gate.plan?.depth == 3 and gate.plan?.is_for_busy == true
+  window = each(fast, slow, Summary { samples: 1, p99_us: 1000 }, Summary {})
+  gate.end_window(at(1s), window)
+  expect gate.plan?.depth == 3 and gate.plan?.reason == :busy_answer(window)
 }
 
 test "at the floor, a busy answer is only blamed for a rise that it prevented" {
@@ -119,7 +120,8 @@ test "at the floor, a busy answer is only blamed for a rise that it prevented" {
   gate.note_busy(at(500ms))
   expect gate.window_left(at(500ms)) == 500ms
   gate.end_window(at(1s), window)
-  expect gate.plan?.depth == 1 and gate.plan?.is_for_busy == is_blamed
+  reason: Reason = if is_blamed { :busy_answer(window) } else { :p99(window) }
+  expect gate.plan?.depth == 1 and gate.plan?.reason == reason
 }
 
 test "a busy answer that comes while a window is being judged belongs to the next" {
@@ -134,7 +136,7 @@ test "a busy answer that comes while a window is being judged belongs to the nex
   expect gate.depth == if was_busy_before { 1 } else { 2 }
 
   gate.end_window(at(2s), fast)
-  expect gate.plan?.depth == 1 and gate.plan?.is_for_busy == true
+  expect gate.plan?.depth == 1 and gate.plan?.reason == :busy_answer(fast)
 }
 
 test "a busy answer that comes while a cut waits doesn't call for another" {
@@ -154,9 +156,9 @@ test "a busy answer holds commands back at once, and its cut lands once its wind
   expect gate.settle(at(2ms)) == [] and gate.depth == 4
 
   gate.end_window(at(1ms), fast)  // That summary is too early to have all of the window's samples.
-  expect gate.plan?.reason == :busy
+  expect gate.plan?.reason == :unjudged_cut
   gate.end_window(at(2ms), fast)
-  expect gate.plan?.window() == fast and gate.plan?.is_for_busy == true
+  expect gate.plan?.window() == fast and gate.plan?.reason == :busy_answer(fast)
   _ = gate.settle(at(3ms))
   expect gate.depth == 2 and gate.window_start == at(3ms) and gate.busy is none
 }
@@ -260,7 +262,7 @@ test "a busy answer outlasts any number of changes, and its cut keeps to the new
   _ = gate.settle(at(1.3s))
   expect gate.window_left(at(1.3s)) == due - 1.3s
   gate.end_window(at(due), fast)
-  expect gate.plan?.depth == 4 and gate.plan?.is_for_busy == true
+  expect gate.plan?.depth == 4 and gate.plan?.reason == :busy_answer(fast)
 }
 
 test "a busy answer that comes while settings wait is in no window" {

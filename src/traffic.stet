@@ -207,12 +207,12 @@ fn LiveTraffic.record(
   claim if is_busy
       and @tally is none
       and not @stragglers.has(ticket)
-      and (old @gate.plan)?.ends_window() != false {
+      and not (old @gate).is_dropping_window() {
     any Clock.monotonic() returned finished {
       @gate.busy is some(spell)
         and spell.first <= finished <= spell.last
         and if old @gate.plan is none and @gate.mode == :tuning and @gate.can_cut_at(finished) {
-          @gate.plan?.reason == :busy
+          @gate.plan?.reason == :unjudged_cut
         } else {
           @gate.plan == old @gate.plan
         }
@@ -267,7 +267,9 @@ fn LiveTraffic.collect(edit self) -> Batch {
 
 fn LiveTraffic.end_window(edit self, now: MonotonicTime, window: Summary) {
   claim if @gate.plan != old @gate.plan {
-    @gate.plan is some(plan) and plan.reason == :window(window) and plan.due == now
+    @gate.plan is some(plan)
+      and (plan.reason == :p99(window) or plan.reason == :busy_answer(window))
+      and plan.due == now
   }
 
   @gate.end_window(now, window)

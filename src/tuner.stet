@@ -95,7 +95,7 @@ fn tune(edit latencies: Latencies, edit swept: Latencies, record: fn(Entry)) {
 
   if Traffic.settle() is some(move) {
     log(move)
-    is_idle = move.plan.window()?.samples == 0 and not move.plan.is_for_busy
+    is_idle = move.plan.window()?.samples == 0 and move.plan.reason is not :busy_answer(_)
     if not is_idle and move.plan.reason != :end_of_sweep { record(entry_for(move)) }
   }
 
@@ -120,7 +120,7 @@ fn entry_for(move: Move) -> Entry {
     depth: move.plan.depth,
     target_us: move.plan.settings.target_us,
     window: move.plan.window(),
-    busy: move.plan.is_for_busy,
+    busy: move.plan.reason is :busy_answer(_),
   }
 }
 
@@ -132,7 +132,7 @@ fn log(move: Move) {
     if window.p99_us is some(p99_us) { reasons.push(("p99_us", p99_us)) }
     reasons.push(("target_us", move.plan.settings.target_us))
     reasons.push(("samples", window.samples))
-    if move.plan.is_for_busy { reasons.push(("busy", 1)) }
+    if move.plan.reason is :busy_answer(_) { reasons.push(("busy", 1)) }
     logging.log(:info, "depth changed", numbers: depths + reasons)
   } else if move.depth_before != move.tuned_before {
     logging.log(:info, "depth returned after a sweep", numbers: depths)
