@@ -44,8 +44,8 @@ pub type Gate {
   pub readonly tuned_depth: Depth,  // Where tuning left the depth, which a sweep doesn't change.
   pub readonly mode: Mode = :tuning,
   pub readonly window_start: MonotonicTime,
-  // It's none until this window has had a busy answer. New settings pass it on to the next window.
-  pub readonly busy: Spell? = none,
+  // The busy answers that count against this window, as `spell_after` decides.
+  pub readonly busy_spell: Spell? = none,
   pub readonly last_cut: MonotonicTime? = none,  // When it landed.
   pub readonly plan: Plan? = none,
   pub readonly in_flight: Set<Ticket> = Set(),
@@ -114,17 +114,17 @@ pub type Gate {
     @plan == old @plan
   }
   // Nothing else makes a window busy, or makes it forget that it was.
-  claim every method except [note_busy, settle, resume] { @busy == old @busy }
+  claim every method except [note_busy, settle, resume] { @busy_spell == old @busy_spell }
   // A busy answer is remembered until its window has been judged, unless a sweep drops it.
   claim every method except [resume] {
-    if old @busy is not none and not (old self).is_ending_window() { @busy is not none }
+    if old @busy_spell is not none and not (old self).is_ending_window() { @busy_spell is not none }
   }
 
 // Starts as near to `depth` as the settings allow.
 pub fn Gate.new(settings: Settings, depth: Depth, now: MonotonicTime) -> Gate {
   claim result.depth == min(max(depth, settings.floor), settings.ceiling)
   claim result.settings == settings and result.window_start == now and result.plan is none
-  claim result.busy is none and result.last_cut is none
+  claim result.busy_spell is none and result.last_cut is none
 
   nearest = settings.nearest_depth(depth)
   Gate { settings, depth: nearest, tuned_depth: nearest, window_start: now }
@@ -172,13 +172,42 @@ pub fn Gate.leave(edit self, ticket: Ticket) -> List<Ticket> {
   admit(edit @in_flight, edit @waiting, limit(@depth, @plan, @mode))
 }
 
+// All that can make a window busy, or make it forget that it was.
+type SpellEvent = busy_answer(MonotonicTime) | plan_lands(Plan) | sweep_ends
+
+// Decides which busy answers are kept. Call it before the event changes anything else.
+fn Gate.spell_after(self, event: SpellEvent) -> Spell? {
+  match event {
+    // No window runs while that plan waits, and the next mustn't inherit this answer.
+    :busy_answer(_) if @is_dropping_window() => @busy_spell
+    :busy_answer(now) => {
+      spell = @busy_spell else Spell { first: now, last: now }
+      Spell { first: min(spell.first, now), last: max(spell.last, now) }
+    }
+
+    // A window that's never judged passes its answers on to the next.
+    :plan_lands(_) if @is_dropping_window() => @busy_spell
+    // A cut deals with every answer so far, even one that came while it waited.
+    :plan_lands(plan) if plan.depth < @depth => none
+    // Otherwise the two windows meet, and an answer since the first one's end is the second's.
+    :plan_lands(plan) => if @busy_spell is some(spell) and spell.last >= plan.due {
+      spell
+    } else {
+      none
+    }
+
+    // A sweep drops its window's answers, unless a plan that's still waiting rests on them.
+    :sweep_ends => if @is_ending_window() { @busy_spell } else { none }
+  }
+}
+
 // Plans a cut at once if one is due. Otherwise `end_window` takes the answer into account.
 pub fn Gate.note_busy(edit self, now: MonotonicTime) {
   claim went_in_order([], old self, self)
-  claim @busy
+  claim @busy_spell
     == if (old self).is_dropping_window() {
-      old @busy
-    } else if old @busy is some(before) {
+      old @busy_spell
+    } else if old @busy_spell is some(before) {
       Spell { first: min(before.first, now), last: max(before.last, now) }
     } else {
       Spell { first: now, last: now }
@@ -190,10 +219,7 @@ pub fn Gate.note_busy(edit self, now: MonotonicTime) {
     @plan == old @plan
   }
 
-  // No window runs while new settings wait, and the next mustn't inherit this answer.
-  if @is_dropping_window() { return }
-  spell = @busy else Spell { first: now, last: now }
-  @busy = Spell { first: min(spell.first, now), last: max(spell.last, now) }
+  @busy_spell = @spell_after(:busy_answer(now))
   if @plan is none and @depth > @settings.floor and @window_left(now) == 0s {
     // A window leaves out the instant that it ends at, and this answer may be one of its samples.
     due = now + 1us
@@ -210,7 +236,7 @@ pub spec fn Gate.can_cut_at(self, now: MonotonicTime) -> Bool {
 }
 
 fn Gate.was_busy_by(self, now: MonotonicTime) -> Bool {
-  @busy is some(spell) and max(spell.first, @window_start) <= now
+  @busy_spell is some(spell) and max(spell.first, @window_start) <= now
 }
 
 // Returns how long it is until this window can be judged, or none if it has been, or was dropped.
@@ -234,7 +260,7 @@ pub fn Gate.window_left(self, now: MonotonicTime) -> Duration? {
 // Plans the next depth, unless it's too early, or the window has been judged or dropped.
 pub fn Gate.end_window(edit self, now: MonotonicTime, window: Summary) {
   claim went_in_order([], old self, self)
-  spec was_busy = old @busy is some(spell) and spell.first <= now
+  spec was_busy = old @busy_spell is some(spell) and spell.first <= now
   spec is_over = if old @plan is some(waiting) {
     waiting.reason == :unjudged_cut and now >= waiting.due
   } else {
@@ -346,10 +372,10 @@ pub fn Gate.settle(edit self, now: MonotonicTime) -> List<Ticket> {
   // against a window after the one that was judged by it.
   claim if old @plan is some(plan) and @plan is none {
     if (old self).is_dropping_window()
-        or (old @busy is some(spell) and spell.last >= plan.due and @depth >= old @depth) {
-      @busy == old @busy
+        or (old @busy_spell is some(spell) and spell.last >= plan.due and @depth >= old @depth) {
+      @busy_spell == old @busy_spell
     } else {
-      @busy is none
+      @busy_spell is none
     }
   }
 
@@ -357,7 +383,7 @@ pub fn Gate.settle(edit self, now: MonotonicTime) -> List<Ticket> {
   // unless there was a busy answer.
   claim if @tuned_depth < old @tuned_depth and @settings == old @settings {
     (if old @last_cut is some(cut) { now - cut >= @settings.window() })
-      and (now - old @window_start >= @settings.window() or old @busy is not none)
+      and (now - old @window_start >= @settings.window() or old @busy_spell is not none)
       and @window_start == now
       and @last_cut == now
   } else {
@@ -372,17 +398,14 @@ pub fn Gate.settle(edit self, now: MonotonicTime) -> List<Ticket> {
   plan = @plan else return []
   if not @can_settle(now) { return [] }
 
+  is_cut = @is_ending_window() and plan.depth < @depth
+
   // What finished while a plan waited says nothing about its depth or its settings. Other windows
   // meet, so that no sample is missed.
-  starts_afresh = plan.depth < @depth or @is_dropping_window()
-  is_ending = @is_ending_window()
-  @window_start = if starts_afresh { now } else { plan.due }
-  if is_ending {
-    is_cut = plan.depth < @depth
-    if is_cut { @last_cut = now }
-    if is_cut or (@busy is some(spell) and spell.last < plan.due) { @busy = none }
-  }
-
+  next_start = if is_cut or @is_dropping_window() { now } else { plan.due }
+  @busy_spell = @spell_after(:plan_lands(plan))
+  @window_start = next_start
+  if is_cut { @last_cut = now }
   @depth = plan.depth
   @tuned_depth = plan.depth
   @settings = plan.settings
@@ -432,11 +455,15 @@ pub fn Gate.resume(edit self) -> List<Ticket> {
   }
 
   // The window that the sweep dropped takes its busy answer with it, unless it has been judged.
-  claim @busy
-    == if old @mode != :tuning and not (old self).is_ending_window() { none } else { old @busy }
+  claim @busy_spell
+    == if old @mode != :tuning and not (old self).is_ending_window() {
+      none
+    } else {
+      old @busy_spell
+    }
 
   if @mode == :tuning { return [] }
-  if not @is_ending_window() { @busy = none }
+  @busy_spell = @spell_after(:sweep_ends)
   @mode = :tuning
 
   // A plan that's already waiting starts from the tuned depth, and begins a window too.

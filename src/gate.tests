@@ -160,7 +160,7 @@ test "a busy answer holds commands back at once, and its cut lands once its wind
   gate.end_window(at(2ms), fast)
   expect gate.plan?.window() == fast and gate.plan?.reason == :busy_answer(fast)
   _ = gate.settle(at(3ms))
-  expect gate.depth == 2 and gate.window_start == at(3ms) and gate.busy is none
+  expect gate.depth == 2 and gate.window_start == at(3ms) and gate.busy_spell is none
 }
 
 test "neither new settings nor a sweep displace a busy answer's cut" {

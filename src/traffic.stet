@@ -68,7 +68,7 @@ pub type LiveTraffic {
   claim every method except [record, end_window, configure, settle, end_sweep] {
     @gate.plan == old @gate.plan
   }
-  claim every method except [record, settle, end_sweep] { @gate.busy == old @gate.busy }
+  claim every method except [record, settle, end_sweep] { @gate.busy_spell == old @gate.busy_spell }
   claim every method except [record] { @busy_answers == old @busy_answers }
   // Each command that's let in from the line is passed to `wake`.
   claim every method except [arrive] {
@@ -116,13 +116,16 @@ pub data Status {
   in_flight: Size,
   waiting: Size,
   received: Int,       // How many commands have come since the server started.
-  busy: Int,           // How many of them the device has answered with 429.
+  busy_answers: Int,   // How many of them the device has answered with 429.
   recent: Summary,     // The sliding window.
   settings: Settings,  // Those in force.
   sweep: Int?,         // The id of the one that's running.
 }
 
-pub Status is Json { writes_null = true }
+pub Status is Json {
+  writes_null = true
+  busy_answers as "busy"
+}
 
 // A command's place, in line or in flight. It's given up however its request ends.
 pub unique type Place { pub readonly ticket: Ticket } cleanup Traffic.leave(ticket)
@@ -209,7 +212,7 @@ fn LiveTraffic.record(
       and not @stragglers.has(ticket)
       and not (old @gate).is_dropping_window() {
     any Clock.monotonic() returned finished {
-      @gate.busy is some(spell)
+      @gate.busy_spell is some(spell)
         and spell.first <= finished <= spell.last
         and if old @gate.plan is none and @gate.mode == :tuning and @gate.can_cut_at(finished) {
           @gate.plan?.reason == :unjudged_cut
@@ -295,7 +298,8 @@ fn LiveTraffic.settle(edit self) -> Move? {
   claim if @gate.tuned_depth < old @gate.tuned_depth and @gate.settings == old @gate.settings {
     last Clock.monotonic returned now
       and (if old @gate.last_cut is some(cut) { now - cut >= @gate.settings.window() })
-      and (now - old @gate.window_start >= @gate.settings.window() or old @gate.busy is not none)
+      and (now - old @gate.window_start >= @gate.settings.window()
+        or old @gate.busy_spell is not none)
       and @gate.window_start == now
       and @gate.last_cut == now
   } else {
@@ -323,7 +327,7 @@ fn LiveTraffic.has_settled_on(self, saved: Settings) -> Bool {
 }
 
 fn LiveTraffic.status(self, sweep: Int?) -> Status {
-  claim result.busy == @busy_answers
+  claim result.busy_answers == @busy_answers
 
   Status {
     depth: @gate.depth,
@@ -335,7 +339,7 @@ fn LiveTraffic.status(self, sweep: Int?) -> Status {
     in_flight: @gate.in_flight.size,
     waiting: @gate.waiting.size,
     received: @last_ticket,
-    busy: @busy_answers,
+    busy_answers: @busy_answers,
     recent: @recent,
     settings: @gate.settings,
     sweep,

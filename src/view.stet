@@ -59,7 +59,7 @@ pub fn panel(status: Status, entries: [Entry], sweeps: Html) -> Html {
     figure("Waiting", "{status.waiting}"),
     figure("Sliding p99", p99),
     figure("Samples", status.recent.samples.with_commas()),
-    figure("Busy answers", status.busy.with_commas()),
+    figure("Busy answers", status.busy_answers.with_commas()),
   ]
 
   depths = entries.map(entry => Int(entry.depth))
