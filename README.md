@@ -161,7 +161,8 @@ The p99:
 
 Commands:
 - Commands leave the line in the order that they came. None waits while there's room for it, unless
-  a lower depth or a sweep is holding commands back.
+  a lower depth or a sweep is holding commands back, or a shutdown has closed the line.
+- Once a shutdown has closed the line, no more commands are put in flight.
 - A command counts as in flight from before it's sent until its call to the device has ended. No
   other code can send a command or free its place.
 - A command is handed to the HTTP client at most once, unchanged, and marked as never to be

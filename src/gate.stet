@@ -8,7 +8,8 @@
 // A busy answer can't wait for its window's p99 to be worked out, so `note_busy` plans an unjudged
 // cut, which holds commands back until `end_window` replaces it with one that can land.
 //
-// A sweep calls `hold` and `start_step` in turn, and then `resume`, which plans the way back.
+// A sweep calls `hold` and `start_step` in turn, and then `resume`, which plans the way back. A
+// shutdown calls `close`, after which no command goes.
 must only panic explicitly
 
 import ./latencies { Summary }
@@ -43,6 +44,7 @@ pub type Gate {
   pub readonly depth: Depth,
   pub readonly tuned_depth: Depth,  // Where tuning left the depth, which a sweep doesn't change.
   pub readonly mode: Mode = :tuning,
+  pub readonly is_closed: Bool = false,
   pub readonly window_start: MonotonicTime,
   // The busy answers that count against this window, as `spell_after` decides.
   pub readonly busy_spell: Spell? = none,
@@ -58,11 +60,12 @@ pub type Gate {
   claim if (@mode == :tuning and @plan is none) or @is_ending_window() { @depth == @tuned_depth }
   claim if @mode == :stepping { @plan is none }
   claim every method {
-    if @mode == :holding {
+    if @mode == :holding or @is_closed {
       every ticket in @in_flight { (old @in_flight).has(ticket) }
     }
   }
   claim every method except [hold, start_step, resume] { @mode == old @mode }
+  claim every method except [close] { @is_closed == old @is_closed }
   // Room is never made by forgetting a command that's still at the device.
   claim every method except [leave] {
     every ticket in old @in_flight { @in_flight.has(ticket) }
@@ -74,6 +77,7 @@ pub type Gate {
   // No command waits while there's room for it.
   claim @waiting.is_empty()
     or @mode == :holding
+    or @is_closed
     or @in_flight.size == @depth
     or (@plan is some(plan) and @in_flight.size >= plan.depth)
   claim if @plan is some(plan) {
@@ -124,7 +128,7 @@ pub type Gate {
 pub fn Gate.new(settings: Settings, depth: Depth, now: MonotonicTime) -> Gate {
   claim result.depth == min(max(depth, settings.floor), settings.ceiling)
   claim result.settings == settings and result.window_start == now and result.plan is none
-  claim result.busy_spell is none and result.last_cut is none
+  claim result.busy_spell is none and result.last_cut is none and not result.is_closed
 
   nearest = settings.nearest_depth(depth)
   Gate { settings, depth: nearest, tuned_depth: nearest, window_start: now }
@@ -150,7 +154,7 @@ pub fn Gate.arrive(edit self, ticket: Ticket) {
     @waiting.items() == old @waiting.items() + [ticket] and @in_flight == old @in_flight
   }
 
-  has_room = @in_flight.size < limit(@depth, @plan, @mode)
+  has_room = @in_flight.size < limit(@depth, @plan, @mode, @is_closed)
   if has_room { @in_flight.add(ticket) } else { @waiting.push_back(ticket) }
 }
 
@@ -169,7 +173,7 @@ pub fn Gate.leave(edit self, ticket: Ticket) -> List<Ticket> {
     }
 
   if not @in_flight.swap_remove(ticket) { @waiting.retain(other => other != ticket) }
-  admit(edit @in_flight, edit @waiting, limit(@depth, @plan, @mode))
+  admit(edit @in_flight, edit @waiting, limit(@depth, @plan, @mode, @is_closed))
 }
 
 // All that can make a window busy, or make it forget that it was.
@@ -335,7 +339,7 @@ pub fn Gate.configure(edit self, settings: Settings) -> List<Ticket> {
   if not @would_adopt(settings) { return [] }
   depth = settings.nearest_depth(@tuned_depth)
   @plan = Plan { depth, settings, reason: :new_settings, due: @window_start }
-  admit(edit @in_flight, edit @waiting, limit(@depth, @plan, @mode))
+  admit(edit @in_flight, edit @waiting, limit(@depth, @plan, @mode, @is_closed))
 }
 
 pub fn Gate.can_settle(self, now: MonotonicTime) -> Bool {
@@ -410,7 +414,7 @@ pub fn Gate.settle(edit self, now: MonotonicTime) -> List<Ticket> {
   @tuned_depth = plan.depth
   @settings = plan.settings
   @plan = none
-  admit(edit @in_flight, edit @waiting, limit(@depth, @plan, @mode))
+  admit(edit @in_flight, edit @waiting, limit(@depth, @plan, @mode, @is_closed))
 }
 
 // Holds new commands back for a sweep, and drops the window. A plan that's waiting still lands.
@@ -442,7 +446,7 @@ pub fn Gate.start_step(edit self, depth: Depth) -> List<Ticket> {
   if not @can_start_step(depth) { return [] }
   @mode = :stepping
   @depth = depth
-  admit(edit @in_flight, edit @waiting, depth)
+  admit(edit @in_flight, edit @waiting, limit(@depth, @plan, @mode, @is_closed))
 }
 
 // Ends a sweep, and plans the way back to the tuned depth. Returns the commands that go meanwhile.
@@ -476,12 +480,19 @@ pub fn Gate.resume(edit self) -> List<Ticket> {
     }
   }
 
-  admit(edit @in_flight, edit @waiting, limit(@depth, @plan, @mode))
+  admit(edit @in_flight, edit @waiting, limit(@depth, @plan, @mode, @is_closed))
+}
+
+// Lets no more commands go, for good. Those in flight keep their places.
+pub fn Gate.close(edit self) {
+  claim @is_closed and went_in_order([], old self, self)
+
+  @is_closed = true
 }
 
 // A new command may go only while fewer than this are in flight.
-fn limit(depth: Depth, plan: Plan?, mode: Mode) -> Size {
-  if mode == :holding { 0 } else { min(depth, plan?.depth else depth) }
+fn limit(depth: Depth, plan: Plan?, mode: Mode, is_closed: Bool) -> Size {
+  if is_closed or mode == :holding { 0 } else { min(depth, plan?.depth else depth) }
 }
 
 // Moves commands from the front of the line until `most` are in flight, and returns them.

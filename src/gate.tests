@@ -32,6 +32,18 @@ test "leaving twice frees one place" {
   expect gate.in_flight == Set.of([2])
 }
 
+test "a closed gate lets no command go, however much room is made" {
+  var gate = busy_gate(depth: 1, commands: 2)
+  gate.close()
+  expect gate.in_flight == Set.of([1]) and gate.leave(1) == []
+  gate.arrive(3)
+  gate.end_window(at(1s), fast)
+  expect gate.settle(at(1s)) == []
+  gate.hold()
+  expect gate.start_step(4) == [] and gate.resume() == []
+  expect gate.in_flight.is_empty() and gate.waiting.size == 2
+}
+
 expect Gate(Settings { floor: 4, ceiling: 8 }, 1, at(0s)).depth == 4
 expect Gate(Settings { floor: 4, ceiling: 8 }, 20, at(0s)).depth == 8
 

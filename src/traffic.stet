@@ -43,7 +43,6 @@ pub type LiveTraffic {
   gate: Gate,
   last_ticket: Ticket = 0,
   busy_answers: Int = 0,
-  has_closed: Bool = false,  // A shutdown has closed the line, so no more commands are sent.
   uncollected: List<Sample> = [],
   uncollected_swept: List<Sample> = [],
   recent: Summary = Summary {},
@@ -65,6 +64,7 @@ pub type LiveTraffic {
       and @gate.last_cut == old @gate.last_cut
   }
   claim every method except [settle, start_step] { @gate.depth == old @gate.depth }
+  claim every method except [close_line] { @gate.is_closed == old @gate.is_closed }
   claim every method except [record, end_window, configure, settle, end_sweep] {
     @gate.plan == old @gate.plan
   }
@@ -165,12 +165,15 @@ fn LiveTraffic.is_in_flight(self, ticket: Ticket) -> Bool {
   @gate.in_flight.has(ticket)
 }
 
+// Wakes the commands in line, so that they can tell their clients.
 fn LiveTraffic.close_line(edit self) {
-  @has_closed = true
+  claim @gate.is_closed
+
+  @gate.close()
   for ticket in @gate.waiting { wake([ticket]) }
 }
 
-fn LiveTraffic.is_closed(self) -> Bool { @has_closed }
+fn LiveTraffic.is_closed(self) -> Bool { @gate.is_closed }
 
 fn LiveTraffic.is_idle(self) -> Bool { @gate.in_flight.is_empty() }
 
@@ -452,7 +455,8 @@ pub fn Place.wait_for_turn(self, timeout: Duration) -> Turn {
   _ = admitted.derive(@ticket)
     .wait_until(timeout, () => Traffic.is_in_flight(@ticket) or Traffic.is_closed())
 
+  // A command whose client has left isn't sent, even if its turn came at the same moment.
   if tasks.is_canceled() { return :canceled }
-  if Traffic.is_closed() { return :closed }
-  if Traffic.is_in_flight(@ticket) { :go } else { :timed_out }
+  if Traffic.is_in_flight(@ticket) { return :go }
+  if Traffic.is_closed() { :closed } else { :timed_out }
 }
