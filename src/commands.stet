@@ -8,7 +8,7 @@ import server/http { Anyone, NoLimit, Response }
 import server/verbs { Verbs }
 import ./device { Device }
 import ./tally { Op }
-import ./traffic { Traffic }
+import ./traffic { Outcome, Traffic }
 
 const max_wait_in_line = 30s
 pub const max_time_at_device = device.timeout + 1s
@@ -72,9 +72,7 @@ fn send_in_turn(op: Op, command: [u8]) -> web.SendResult {
   // Its latency is offered once, before it makes room. Otherwise a cut that was waiting for it
   // could land first, and its slowness would count in the next window.
   claim Traffic.record.calls.size <= 1 and (fails or Traffic.record called)
-  claim before Traffic.record(_, _, _, _, _) {
-    Device.send returned _ and Traffic.leave never called
-  }
+  claim before Traffic.record(_, _, _, _) { Device.send returned _ and Traffic.leave never called }
 
   // For a sweep, it's counted once if it's sent and not otherwise, while its ticket is in flight.
   claim Traffic.count_sent.calls.size <= 1
@@ -85,12 +83,12 @@ fn send_in_turn(op: Op, command: [u8]) -> web.SendResult {
       and any Traffic.arrive() returned place { Traffic.is_in_flight(place.ticket) returned true }
   }
 
-  claim before Traffic.record(ticket, recorded_op, _, is_success, is_busy) {
+  claim before Traffic.record(ticket, recorded_op, _, recorded) {
     recorded_op == op
       and (any Traffic.arrive() returned place { place.ticket == ticket })
       and last Device.send returned outcome
-      and is_success == (outcome is :response(answer) and 200 <= answer.status <= 299)
-      and is_busy == device.is_busy(outcome)
+      and (recorded == :success) == (outcome is :response(answer) and 200 <= answer.status <= 299)
+      and (recorded == :busy) == device.is_busy(outcome)
   }
 
   place = Traffic.arrive()
@@ -109,8 +107,12 @@ fn send_in_turn(op: Op, command: [u8]) -> web.SendResult {
     started = Clock.monotonic()
     result = settings.Given<Device>.get().send(command)
     latency = Clock.monotonic() - started
-    succeeded = result is :response(answer) and answer.ok()
-    Traffic.record(place.ticket, op, latency.micros(), succeeded, device.is_busy(result))
+    Traffic.record(place.ticket, op, latency.micros(), outcome_of(result))
     result
   })
+}
+
+fn outcome_of(result: web.SendResult) -> Outcome {
+  if result is :response(answer) and answer.ok() { return :success }
+  if device.is_busy(result) { :busy } else { :other_failure }
 }

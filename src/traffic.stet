@@ -98,6 +98,9 @@ pub type LiveTraffic {
   }
   claim every method except [end_sweep] { @stragglers == old @stragglers }
 
+// How a command's call to the device ended. A busy answer is a failure too.
+pub type Outcome = success | busy | other_failure
+
 // The samples that came since the last batch. Any later sample finishes at `now` or after it.
 pub data Batch {
   samples: List<Sample>,
@@ -184,15 +187,8 @@ fn LiveTraffic.count_sent(edit self) {
 }
 
 // The clock is read here, so the samples are in order.
-fn LiveTraffic.record(
-  edit self,
-  ticket: Ticket,
-  op: Op,
-  latency_us: Int,
-  succeeded: Bool,
-  is_busy: Bool,
-) {
-  claim if (succeeded or latency_us > @gate.settings.target_us)
+fn LiveTraffic.record(edit self, ticket: Ticket, op: Op, latency_us: Int, outcome: Outcome) {
+  claim if (outcome == :success or latency_us > @gate.settings.target_us)
       and @tally is none
       and not @stragglers.has(ticket) {
     any Clock.monotonic() returned finished {
@@ -203,14 +199,15 @@ fn LiveTraffic.record(
   }
 
   claim if old @tally is some(before) {
-    @tally is some(tally) and tally.completed == before.completed + if succeeded { 1 } else { 0 }
+    @tally is some(tally)
+      and tally.completed == before.completed + if outcome == :success { 1 } else { 0 }
   }
 
-  claim @busy_answers == old @busy_answers + if is_busy { 1 } else { 0 }
+  claim @busy_answers == old @busy_answers + if outcome == :busy { 1 } else { 0 }
 
   // Tuning hears of each busy answer, unless it's a sweep's, or the depth is waiting to move for
   // settings or after a sweep. No other answer touches the gate.
-  claim if is_busy
+  claim if outcome == :busy
       and @tally is none
       and not @stragglers.has(ticket)
       and not (old @gate).is_dropping_window() {
@@ -228,15 +225,21 @@ fn LiveTraffic.record(
   }
 
   finished = Clock.monotonic()
-  is_swept = @tally is not none or @stragglers.has(ticket)
-  if is_busy { @busy_answers += 1 }
-  if is_busy and not is_swept { note_busy(edit @gate, finished) }
-  if succeeded and edit @tally is some(tally) { tally.count_completed() }
-  if not @gate.settings.is_sample(latency_us, succeeded) { return }
-  if edit @tally is some(tally) { tally.add_sample(op, latency_us) }
+  succeeded = outcome == :success
+  is_sample = @gate.settings.is_sample(latency_us, succeeded)
+  if outcome == :busy { @busy_answers += 1 }
 
-  sample = Sample { finished, latency_us }
-  if is_swept { @uncollected_swept.push(sample) } else { @uncollected.push(sample) }
+  if @tally is not none or @stragglers.has(ticket) {
+    if edit @tally is some(tally) {
+      if succeeded { tally.count_completed() }
+      if is_sample { tally.add_sample(op, latency_us) }
+    }
+
+    if is_sample { @uncollected_swept.push(Sample { finished, latency_us }) }
+  } else {
+    if outcome == :busy { note_busy(edit @gate, finished) }
+    if is_sample { @uncollected.push(Sample { finished, latency_us }) }
+  }
 }
 
 fn LiveTraffic.leave(edit self, ticket: Ticket) {
