@@ -10,6 +10,7 @@ pub type Tally {
   pub readonly depth: Depth,
   pub readonly step_ms: StepMillis,
   pub readonly started: MonotonicTime,
+  // When the number in flight last fell. Once it's 0, that's when the last command ended.
   pub readonly last_ended: MonotonicTime,
   pub readonly in_flight: Size = 0,
   pub readonly most_in_flight: Size = 0,
@@ -33,6 +34,7 @@ pub fn Tally.time_left(self, now: MonotonicTime) -> Duration? {
 
 pub fn Tally.note_in_flight(edit self, commands: Size, now: MonotonicTime) {
   if @time_left(now) is some(left) { @in_flight_us += (commands - @in_flight) * left.micros() }
+  if commands < @in_flight { @last_ended = now }
   @in_flight = commands
   @most_in_flight = max(@most_in_flight, commands)
 }
@@ -48,8 +50,6 @@ pub fn Tally.add_sample(edit self, op: Op, latency_us: Int) {
     :write => @write_samples.push(latency_us)
   }
 }
-
-pub fn Tally.note_ended(edit self, now: MonotonicTime) { @last_ended = now }
 
 pub fn Tally.to_step(self) -> Step {
   claim result.depth == @depth and result.most_in_flight == @most_in_flight

@@ -1,10 +1,11 @@
 fn at(time: Duration) -> MonotonicTime { MonotonicTime.distant_past() + time }
 
 fn Tally.complete(edit self, op: Op, latency_us: Int, ended: Duration) {
+  @note_in_flight(1, @last_ended)
   @count_sent()
   @count_completed()
   @add_sample(op, latency_us)
-  @note_ended(at(ended))
+  @note_in_flight(0, at(ended))
 }
 
 test "a step sends until its time is up" {
@@ -23,6 +24,15 @@ test "a step lasts until its last command ends, if that's later, and its rate is
   expect tally.to_step().elapsed_us == 200_000 and tally.to_step().per_second == 5
   tally.complete(:read, 5000, ended: 1700ms)
   expect tally.to_step().elapsed_us == 700_000 and tally.to_step().per_second == 2
+}
+
+test "a step lasts until the last of several commands ends, even one that took another's place" {
+  var tally = Tally(2, 200, at(1s))
+  for (commands, time) in [(2, 1s), (2, 1100ms), (1, 1300ms), (0, 1400ms), (0, 2s)] {
+    tally.note_in_flight(commands, at(time))
+  }
+
+  expect tally.to_step().elapsed_us == 400_000
 }
 
 test "a command that never reports back has failed" {

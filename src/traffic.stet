@@ -6,6 +6,7 @@ import json { Json }
 import tasks
 import ./gate { Gate, Plan, Ticket }
 import ./latencies { Sample, Summary }
+import ./step_meter { StepMeter }
 import ./sweep { StepMillis }
 import ./tally { Op, Tally }
 import ./tuning { Depth, Settings }
@@ -44,12 +45,9 @@ pub type LiveTraffic {
   last_ticket: Ticket = 0,
   busy_answers: Int = 0,
   uncollected: List<Sample> = [],
-  uncollected_swept: List<Sample> = [],
   recent: Summary = Summary {},
-  last_sweep: Int,       // The id of the newest one that has begun.
-  tally: Tally? = none,  // It's set from the start of a sweep's step to its finish.
-  // The commands of a step that were in flight when it was dropped.
-  stragglers: Set<Ticket> = Set(),
+  last_sweep: Int,  // The id of the newest one that has begun.
+  meter: StepMeter = StepMeter(),
 }
   // With the claim on `arrive`, no two commands share a ticket.
   claim every method except [arrive] { @last_ticket == old @last_ticket }
@@ -78,25 +76,25 @@ pub type LiveTraffic {
   }
   claim every method except [record, collect] { @uncollected == old @uncollected }
   // A sweep sends only during a step, at that step's depth.
-  claim if @gate.mode == :stepping { @tally is some(tally) and tally.depth == @gate.depth }
-  claim if @tally is some(tally) {
+  claim if @gate.mode == :stepping { @meter.tally is some(tally) and tally.depth == @gate.depth }
+  claim if @meter.tally is some(tally) {
     @gate.mode != :tuning and @gate.in_flight.size <= tally.most_in_flight <= tally.depth
   }
   // A step hears of every change in the number in flight.
-  claim if @tally is some(tally) { tally.in_flight == @gate.in_flight.size }
+  claim if @meter.tally is some(tally) { tally.in_flight == @gate.in_flight.size }
   // With the claims on `start_step` and `finish_step`, a command's whole flight is inside one step
   // or outside them all, unless its step is dropped.
   claim every method except [start_step, finish_step, end_sweep] {
-    (@tally is none) == (old @tally is none)
+    (@meter.tally is none) == (old @meter.tally is none)
   }
   // Nothing else adds to a step's counts, or takes from them.
   claim every method except [start_step, finish_step, end_sweep, count_sent] {
-    @tally?.sent == (old @tally)?.sent
+    @meter.tally?.sent == (old @meter.tally)?.sent
   }
   claim every method except [start_step, finish_step, end_sweep, record] {
-    @tally?.completed == (old @tally)?.completed
+    @meter.tally?.completed == (old @meter.tally)?.completed
   }
-  claim every method except [end_sweep] { @stragglers == old @stragglers }
+  claim every method except [end_sweep] { @meter.stragglers == old @meter.stragglers }
 
 // How a command's call to the device ended. A busy answer is a failure too.
 pub type Outcome = success | busy | other_failure
@@ -153,12 +151,7 @@ fn LiveTraffic.arrive(edit self) -> Place {
   claim result.ticket == @last_ticket and @last_ticket > old @last_ticket
 
   @last_ticket += 1
-  hold_if_due(edit @gate, @tally)
-  @gate.arrive(@last_ticket)
-  if edit @tally is some(tally) {
-    tally.note_in_flight(@gate.in_flight.size, Clock.monotonic())
-  }
-
+  @meter.watch(edit @gate, gate => gate.arrive(@last_ticket))
   Place { ticket: @last_ticket }
 }
 
@@ -181,16 +174,18 @@ fn LiveTraffic.is_closed(self) -> Bool { @gate.is_closed }
 fn LiveTraffic.is_idle(self) -> Bool { @gate.in_flight.is_empty() }
 
 fn LiveTraffic.count_sent(edit self) {
-  claim if old @tally is some(before) { @tally is some(tally) and tally.sent == before.sent + 1 }
+  claim if old @meter.tally is some(before) {
+    @meter.tally is some(tally) and tally.sent == before.sent + 1
+  }
 
-  if edit @tally is some(tally) { tally.count_sent() }
+  @meter.count_sent()
 }
 
 // The clock is read here, so the samples are in order.
 fn LiveTraffic.record(edit self, ticket: Ticket, op: Op, latency_us: Int, outcome: Outcome) {
   claim if (outcome == :success or latency_us > @gate.settings.target_us)
-      and @tally is none
-      and not @stragglers.has(ticket) {
+      and @meter.tally is none
+      and not @meter.stragglers.has(ticket) {
     any Clock.monotonic() returned finished {
       @uncollected == old @uncollected + [Sample { finished, latency_us }]
     }
@@ -198,8 +193,8 @@ fn LiveTraffic.record(edit self, ticket: Ticket, op: Op, latency_us: Int, outcom
     @uncollected == old @uncollected
   }
 
-  claim if old @tally is some(before) {
-    @tally is some(tally)
+  claim if old @meter.tally is some(before) {
+    @meter.tally is some(tally)
       and tally.completed == before.completed + if outcome == :success { 1 } else { 0 }
   }
 
@@ -208,8 +203,8 @@ fn LiveTraffic.record(edit self, ticket: Ticket, op: Op, latency_us: Int, outcom
   // Tuning hears of each busy answer, unless it's a sweep's, or the depth is waiting to move for
   // settings or after a sweep. No other answer touches the gate.
   claim if outcome == :busy
-      and @tally is none
-      and not @stragglers.has(ticket)
+      and @meter.tally is none
+      and not @meter.stragglers.has(ticket)
       and not (old @gate).is_dropping_window() {
     any Clock.monotonic() returned finished {
       @gate.busy_spell is some(spell)
@@ -226,35 +221,24 @@ fn LiveTraffic.record(edit self, ticket: Ticket, op: Op, latency_us: Int, outcom
 
   finished = Clock.monotonic()
   succeeded = outcome == :success
-  is_sample = @gate.settings.is_sample(latency_us, succeeded)
+  sample: Sample? = if @gate.settings.is_sample(latency_us, succeeded) {
+    Sample { finished, latency_us }
+  } else {
+    none
+  }
+
   if outcome == :busy { @busy_answers += 1 }
 
-  if @tally is not none or @stragglers.has(ticket) {
-    if edit @tally is some(tally) {
-      if succeeded { tally.count_completed() }
-      if is_sample { tally.add_sample(op, latency_us) }
-    }
-
-    if is_sample { @uncollected_swept.push(Sample { finished, latency_us }) }
-  } else {
-    if outcome == :busy { note_busy(edit @gate, finished) }
-    if is_sample { @uncollected.push(Sample { finished, latency_us }) }
-  }
+  // Tuning never hears of a sweep's commands.
+  if @meter.is_swept(ticket) { return @meter.count_ended(op, succeeded, sample) }
+  if outcome == :busy { note_busy(edit @gate, finished) }
+  if sample is some(taken) { @uncollected.push(taken) }
 }
 
 fn LiveTraffic.leave(edit self, ticket: Ticket) {
   claim every other in old @gate.in_flight { other == ticket or @gate.in_flight.has(other) }
 
-  hold_if_due(edit @gate, @tally)
-  if edit @tally is some(tally) and @gate.in_flight.has(ticket) {
-    tally.note_ended(Clock.monotonic())
-  }
-
-  wake(@gate.leave(ticket))
-  if edit @tally is some(tally) {
-    tally.note_in_flight(@gate.in_flight.size, Clock.monotonic())
-  }
-
+  wake(@meter.watch(edit @gate, gate => gate.leave(ticket)))
   if @gate.is_drained() or (@gate.plan is not none and @gate.can_settle(Clock.monotonic())) {
     work_added.wake_all()
   }
@@ -267,7 +251,7 @@ fn LiveTraffic.collect(edit self) -> Batch {
 
   Batch {
     samples: replace(edit @uncollected, []),
-    swept: replace(edit @uncollected_swept, []),
+    swept: @meter.collect(),
     now: Clock.monotonic(),
     window_start: @gate.window_start,
     window: @gate.settings.window(),
@@ -367,7 +351,7 @@ fn LiveTraffic.begin_sweep(edit self, id: Int) -> Bool {
 
 // A step waits for the saved settings, which may have been waiting when its sweep began.
 fn LiveTraffic.can_start_step(self, depth: Depth, saved: Settings) -> Bool {
-  @tally is none and @gate.can_start_step(depth) and @gate.settings == saved
+  @meter.tally is none and @gate.can_start_step(depth) and @gate.settings == saved
 }
 
 // Returns the depth that it moved from, or none if the step can't start.
@@ -375,9 +359,9 @@ fn LiveTraffic.start_step(edit self, depth: Depth, step_ms: StepMillis, saved: S
   claim if result is none {
     identical(self, old self)
   } else {
-    old @tally is none
+    old @meter.tally is none
       and old @gate.in_flight.size == 0
-      and @tally is some(tally)
+      and @meter.tally is some(tally)
       and tally.depth == depth
       and tally.sent == 0
       and tally.completed == 0
@@ -385,18 +369,15 @@ fn LiveTraffic.start_step(edit self, depth: Depth, step_ms: StepMillis, saved: S
 
   if not @can_start_step(depth, saved) { return none }
   depth_before = @gate.depth
-  var tally = Tally(depth, step_ms, Clock.monotonic())
-  wake(@gate.start_step(depth))
-  tally.note_in_flight(@gate.in_flight.size, tally.started)
-  @tally = tally
+  wake(@meter.start(edit @gate, depth, step_ms))
   depth_before
 }
 
 // Returns none unless a step is sending commands.
-fn LiveTraffic.step_left(self) -> Duration? { @tally?.time_left(Clock.monotonic()) }
+fn LiveTraffic.step_left(self) -> Duration? { @meter.time_left() }
 
 fn LiveTraffic.can_finish_step(self) -> Bool {
-  @tally is not none and @step_left() is none and @gate.in_flight.is_empty()
+  @meter.tally is not none and @step_left() is none and @gate.in_flight.is_empty()
 }
 
 // Returns none unless the step's time is up, and its commands have all ended.
@@ -404,26 +385,26 @@ fn LiveTraffic.finish_step(edit self) -> Tally? {
   claim if result is none {
     identical(self, old self)
   } else {
-    identical(result, old @tally) and @tally is none and @gate.in_flight.size == 0
+    identical(result, old @meter.tally) and @meter.tally is none and @gate.in_flight.size == 0
   }
 
   if not @can_finish_step() { return none }
   @gate.hold()
-  @tally.take()
+  @meter.finish()
 }
 
 // Drops any unfinished step. If new settings ended the sweep, no command goes under the old ones.
 fn LiveTraffic.end_sweep(edit self, saved: Settings) {
-  claim @tally is none and @gate.mode == :tuning and @gate.plan is not none
+  claim @meter.tally is none and @gate.mode == :tuning and @gate.plan is not none
 
   // With the claim on `record`, no window counts a command that a step sent.
-  claim if old @tally is not none {
-    @stragglers == old @gate.in_flight
+  claim if old @meter.tally is not none {
+    @meter.stragglers == old @gate.in_flight
   } else {
-    @stragglers == old @stragglers
+    @meter.stragglers == old @meter.stragglers
   }
 
-  if @tally.take() is not none { @stragglers = @gate.in_flight }
+  @meter.abandon(@gate.in_flight)
   @gate.hold()
   wake(@gate.configure(saved))
   wake(@gate.resume())
@@ -432,11 +413,6 @@ fn LiveTraffic.end_sweep(edit self, saved: Settings) {
 }
 
 fn LiveTraffic.is_paused_for(self, id: Int) -> Bool { @gate.mode != :tuning and @last_sweep == id }
-
-// Commands check a step's time themselves, so that none goes late because a timer was.
-fn hold_if_due(edit gate: Gate, tally: Tally?) {
-  if tally is some(step) and step.time_left(Clock.monotonic()) is none { gate.hold() }
-}
 
 // The tuner is woken only by a busy answer that moves the window's end, however many others come.
 fn note_busy(edit gate: Gate, now: MonotonicTime) {
