@@ -37,7 +37,7 @@ fn forward(_: Anyone<NoLimit>, parsed: Command, body: http.Body) -> Response {
       and result.bytes() == answer.body
   }
 
-  device.reply(send_in_turn(parsed.op, body.bytes))
+  device.client_response(send_in_turn(parsed.op, body.bytes))
 }
 
 fn send_in_turn(op: Op, command: [u8]) -> web.SendResult {

@@ -44,7 +44,8 @@ pub fn Device.send(self, command: [u8]) -> web.SendResult {
   outcome
 }
 
-// A command of up to this size leaves with its headers, and never waits for the device to read.
+// `web.Client.send` says that a body of 14 KB or less leaves at once. So a command of up to this
+// size never waits for the device to read, and can't hold up its refusal.
 const max_small_command = 14_000
 
 const json_type = "application/json"
@@ -57,10 +58,10 @@ fn Device.post(self, command: [u8]) -> web.SendResult {
   } else if web.Upload.finish called {
     last web.Upload.finish returned outcome and identical(result, outcome)
   } else {
-    // The upload couldn't begin. A success for its headers alone may then be reported as lost.
+    // The upload couldn't begin. If its headers alone were called done, that may be reported as
+    // lost.
     last web.Client.send returned outcome
-      and (identical(result, outcome)
-        or (result is :lost(_) and outcome.status() is some(200..=299 | 303)))
+      and (identical(result, outcome) or (result is :lost(_) and says_done(outcome)))
   }
 
   if command.size <= max_small_command {
@@ -77,6 +78,10 @@ fn Device.post(self, command: [u8]) -> web.SendResult {
   upload.finish()
 }
 
+// The statuses that the HTTP client takes to mean that a write was carried out. 303 (See Other) is
+// one, since it says that a POST is done and points to its result. No other redirect says that.
+spec fn says_done(outcome: web.SendResult) -> Bool { outcome.status() is some(200..=299 | 303) }
+
 // Whether the device said that its queue is full, even if the rest of its answer was then lost.
 pub fn is_busy(outcome: web.SendResult) -> Bool {
   claim result == match outcome {
@@ -88,8 +93,9 @@ pub fn is_busy(outcome: web.SendResult) -> Bool {
   outcome.status() == 429
 }
 
-// Turns the end of a call into the client's reply. After a 502 or a 504, the command may have run.
-pub fn reply(take outcome: web.SendResult) -> Response {
+// Turns the end of a call into the client's response. After a 502 or a 504, the command may have
+// run.
+pub fn client_response(take outcome: web.SendResult) -> Response {
   claim if old outcome is :response(answer) {
     succeeds and result.status == answer.status and result.bytes() == answer.body
   } else {
@@ -100,7 +106,7 @@ pub fn reply(take outcome: web.SendResult) -> Response {
   claim if fails error.Error { status: 503, .. } { old outcome is :not_sent(_) | :invalid(_) }
 
   match take outcome {
-    :response(answer) => relay(answer)
+    :response(answer) => pass_on(answer)
     :not_sent(_) | :invalid(_) => fail error.new(503, code: "device_unreachable")
     :timed_out | :canceled(_) => fail error.new(504, "the device didn't answer in time")
     :lost(:early_success(_)) =>
@@ -111,7 +117,7 @@ pub fn reply(take outcome: web.SendResult) -> Response {
 }
 
 // Anything but JSON is labeled as plain bytes, so that a device can't serve a page as this site.
-fn relay(take answer: web.Response) -> Response {
+fn pass_on(take answer: web.Response) -> Response {
   if answer.body.is_empty() { return http.empty(answer.status) }
   (media_type, _) = (answer.header("content-type") else "").cut(';')
   is_json = media_type.trim().equals_no_case_ascii(json_type)

@@ -24,24 +24,24 @@ test "a command is posted to the endpoint as JSON" {
   expect received.starts_with("POST /nvme0 HTTP/1.1\r\n")
   expect received.contains("content-type: application/json\r\n")
   expect received.ends_with("\r\n\r\n" + `{"op":"read"}`)
-  expect reply(result).status == 204
+  expect client_response(result).status == 204
 }
 
 test "half of a read's data is never passed off as all of it" {
   (_, result) = exchange("HTTP/1.1 200 OK\r\ncontent-length: 8\r\n\r\nhalf")
-  expect reply(result) fails error.Error { status: 502, .. }
+  expect client_response(result) fails error.Error { status: 502, .. }
 }
 
 test "a 429 is a busy answer even if its body is cut short" {
   (_, result) = exchange("HTTP/1.1 429 X\r\ncontent-length: 8\r\n\r\nhalf")
   expect is_busy(result)
-  expect reply(result) fails error.Error { status: 502, .. }
+  expect client_response(result) fails error.Error { status: 502, .. }
 }
 
 test "a device's error page is passed on as plain bytes" {
   (_, result) =
     exchange("HTTP/1.1 500 X\r\ncontent-type: text/html\r\ncontent-length: 3\r\n\r\n<p>")
-  response = reply(result)
+  response = client_response(result)
   expect response.status == 500 and response.bytes() == "<p>".bytes
   expect response.get_header("content-type") == "application/octet-stream"
 }
@@ -49,13 +49,13 @@ test "a device's error page is passed on as plain bytes" {
 test "a device's JSON is passed on as JSON" {
   label = each("application/json", "application/json; charset=utf-8")
   (_, result) = exchange("HTTP/1.1 200 OK\r\ncontent-type: {label}\r\ncontent-length: 1\r\n\r\n1")
-  expect reply(result).get_header("content-type") == "application/json"
+  expect client_response(result).get_header("content-type") == "application/json"
 }
 
 test "a sequence of JSON values isn't passed on as one" {
   (_, result) =
     exchange("HTTP/1.1 200 OK\r\ncontent-type: application/jsonl\r\ncontent-length: 3\r\n\r\n1\n2")
-  expect reply(result).get_header("content-type") == "application/octet-stream"
+  expect client_response(result).get_header("content-type") == "application/octet-stream"
 }
 
 test "an answer is labeled as JSON just when its media type is, however that's spelled" {
@@ -71,7 +71,7 @@ test "an answer is labeled as JSON just when its media type is, however that's s
   spelled = if each(false, true) { media_type.upper_ascii() } else { "{media_type}" }
   parameters = each("", ";charset=utf-8", " ; charset=UTF-8", `; like="application/json"`)
   answer = web.reply(200, "1", [("content-type", "{spelled}{parameters}")])
-  expect reply(answer).get_header("content-type") == expected
+  expect client_response(answer).get_header("content-type") == expected
 }
 
 // Plays a device that reads some of a command, answers, and stays connected without reading more.
@@ -110,7 +110,7 @@ fn check_call(command: [u8], read_first: Size, status: u16) -> Text {
 
   expect command.starts_with(body) and ended - answered < 100ms
   expect is_busy(outcome) == (status == 429)
-  response = reply(outcome)
+  response = client_response(outcome)
   expect response.status == status and response.bytes() == "said".bytes
   head
 }
