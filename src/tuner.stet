@@ -7,7 +7,7 @@ import tasks
 import ./history
 import ./latencies { Latencies, Summary, in_window }
 import ./state { database, Entry }
-import ./traffic { Move, Traffic }
+import ./traffic { Batch, Move, Traffic }
 
 // The sliding p99 that engineers see is worked out at least this often.
 const refresh_interval = 500ms
@@ -33,15 +33,15 @@ pub fn run() {
   })
 }
 
-fn keep_tuning(record: fn(Entry)) {
+fn keep_tuning(save_entry: fn(Entry)) {
   // Each call starts with the samples that the one before it kept.
   claim before tune(latencies, _, _) {
     tune never called or (last tune(kept, _, _) returned _ and identical(kept, latencies))
-  } except [record]
+  } except [save_entry]
 
   var latencies = Latencies(), swept = Latencies()
   while not tasks.is_canceled() {
-    tune(edit latencies, edit swept, record)
+    tune(edit latencies, edit swept, save_entry)
     now = Clock.monotonic()
     pause = min(Traffic.window_left(now) else refresh_interval, refresh_interval)
     _ = traffic.work_added.wait_until(pause, () => {
@@ -57,7 +57,7 @@ fn window_ends_before(time: MonotonicTime) -> Bool {
 }
 
 // `swept` has a sweep's samples, which are only for the sliding p99.
-fn tune(edit latencies: Latencies, edit swept: Latencies, record: fn(Entry)) {
+fn tune(edit latencies: Latencies, edit swept: Latencies, save_entry: fn(Entry)) {
   spec kept = old latencies.samples.items()
 
   // A window is judged by all that finished in it, whether that was collected now or earlier.
@@ -65,7 +65,7 @@ fn tune(edit latencies: Latencies, edit swept: Latencies, record: fn(Entry)) {
     last Traffic.collect returned batch
       and end == batch.now
       and window.describes(in_window(kept + batch.samples, batch.window_start, end))
-  } except [record]
+  } except [save_entry]
 
   // The running window's samples are kept for the next call, and old ones don't pile up.
   claim every Traffic.collect() returned batch {
@@ -73,34 +73,37 @@ fn tune(edit latencies: Latencies, edit swept: Latencies, record: fn(Entry)) {
       in_window(latencies.samples.items(), batch.window_start, end)
         == in_window(kept + batch.samples, batch.window_start, end)
     }
-  } except [record]
+  } except [save_entry]
 
   claim every Traffic.collect() returned batch {
     latencies.starts_from(min(batch.window_start, batch.now - batch.window))
-  } except [record]
+  } except [save_entry]
 
   Traffic.configure(database.state().settings)
+  batch = collect_samples(edit latencies, edit swept)
+  if not end_window_if_due(latencies, batch) { return }
+  if Traffic.settle() is some(move) { report(move, save_entry) }
+  refresh_sliding_p99(latencies, swept, batch)
+}
 
+// Adds the new samples, and forgets those that neither the running window nor the sliding one has.
+fn collect_samples(edit latencies: Latencies, edit swept: Latencies) -> Batch {
   batch = Traffic.collect()
-  sliding_start = batch.now - batch.window
   latencies.add(batch.samples)
-  latencies.forget_before(min(batch.window_start, sliding_start))
+  latencies.forget_before(min(batch.window_start, sliding_start(batch)))
   swept.add(batch.swept)
-  swept.forget_before(sliding_start)
+  swept.forget_before(sliding_start(batch))
+  batch
+}
 
-  if Traffic.window_left(batch.now) == 0s {
-    window = summarize(latencies, batch.window_start, batch.now) else return
-    Traffic.end_window(batch.now, window)
-  }
+fn sliding_start(batch: Batch) -> MonotonicTime { batch.now - batch.window }
 
-  if Traffic.settle() is some(move) {
-    log(move)
-    is_idle = move.plan.window()?.samples == 0 and move.plan.reason is not :busy_answer(_)
-    if not is_idle and move.plan.reason != :end_of_sweep { record(entry_for(move)) }
-  }
-
-  recent = cores.compute(() => latencies.summary_with(swept, sliding_start, batch.now)) else return
-  Traffic.show_recent(recent)
+// Returns false if the window was due, but its p99 couldn't be worked out.
+fn end_window_if_due(latencies: Latencies, batch: Batch) -> Bool {
+  if Traffic.window_left(batch.now) != 0s { return true }
+  window = summarize(latencies, batch.window_start, batch.now) else return false
+  Traffic.end_window(batch.now, window)
+  true
 }
 
 // Sorting on this core would add to the latency of the commands that it serves. Returns none at
@@ -111,6 +114,19 @@ fn summarize(latencies: Latencies, start: MonotonicTime, end: MonotonicTime) -> 
   }
 
   cores.compute(() => latencies.summary(start, end))
+}
+
+fn report(move: Move, save_entry: fn(Entry)) {
+  log(move)
+  if belongs_in_history(move) { save_entry(entry_for(move)) }
+}
+
+fn belongs_in_history(move: Move) -> Bool {
+  match move.plan.reason {
+    :p99(window) => window.samples > 0
+    :busy_answer(_) | :unjudged_cut | :new_settings => true
+    :end_of_sweep => false
+  }
 }
 
 fn entry_for(move: Move) -> Entry {
@@ -139,4 +155,10 @@ fn log(move: Move) {
   } else {
     logging.log(:info, "depth moved inside new bounds", numbers: depths)
   }
+}
+
+fn refresh_sliding_p99(latencies: Latencies, swept: Latencies, batch: Batch) {
+  (start, end) = (sliding_start(batch), batch.now)
+  recent = cores.compute(() => latencies.summary_with(swept, start, end)) else return
+  Traffic.show_recent(recent)
 }
