@@ -1,8 +1,8 @@
+import ./fixtures { at }
+
 const usual = Settings { target_us: 1000, window_ms: 1000 }
 const fast = Summary { samples: 1, p99_us: 999 }
 const slow = Summary { samples: 1, p99_us: 1001 }
-
-fn at(time: Duration) -> MonotonicTime { MonotonicTime.distant_past() + time }
 
 // A gate that commands 1 to `commands` have arrived at.
 fn busy_gate(depth: Depth, commands: Int) -> Gate {

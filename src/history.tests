@@ -2,7 +2,9 @@ import server/saved_state
 import server/scenarios {
   Peers, anonymous, checkpoint, power_loss, send_sigterm, set_disk_fault, start, wait,
 }
-import ./rig { FakeDevice, burst, depth, patch_settings, start_at_depth, with_server }
+import ./rig {
+  FakeDevice, burst, depth, patch_settings, start_at_depth, with_old_store, with_server,
+}
 
 with scenarios, Peers = FakeDevice {}
 
@@ -79,8 +81,7 @@ test "after a power loss, tuning goes on from the depth that it had reached" {
 const old_data = embed "../test/old_data/"
 
 test "entries from before busy answers still open, and aren't busy" {
-  paths = old_data.map(((name, _)) => "data/{name}")
-  with_server(files: List.filled_by(paths.size, at => (paths[at][..], old_data[at].1)), () => {
+  with_old_store(old_data, () => {
     saved = anonymous().get("/history")
     expect depth() == 5 and saved.int_at("entries.size") == 2
     expect saved.int_at("entries.0.window.p99_us") == 1103

@@ -1,4 +1,4 @@
-fn at(time: Duration) -> MonotonicTime { MonotonicTime.distant_past() + time }
+import ./fixtures { at }
 
 fn three_samples() -> Latencies {
   var latencies = Latencies()

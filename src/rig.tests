@@ -50,6 +50,15 @@ pub fn with_server(files: [(Str, [u8])] = [], scene: fn()) {
   )
 }
 
+// Starts the server on a store that an older build saved. `embed` gives its files by name, and the
+// server looks for them in its data folder.
+pub fn with_old_store(store: [(Str, [u8])], scene: fn()) {
+  paths = store.map(((name, _)) => "data/{name}")
+  var files = List<(Str, [u8])>()
+  for index, (_, contents) in store { files.push((paths[index], contents)) }
+  with_server(files, scene)
+}
+
 pub fn command(delay: Duration, status: Int = 200, lba: Int = 0) -> Text {
   json.object()
     .put("op", if lba % 2 == 0 { "read" } else { "write" })

@@ -1,33 +1,6 @@
-const target_us = 1000
+import ./fixtures { done_sweep, step, target_us }
 
-// A step that qualifies.
-fn good(depth: Depth, per_second: Size) -> Step {
-  Step {
-    depth,
-    most_in_flight: depth,
-    completed: per_second,
-    failed: 0,
-    elapsed_us: 1_000_000,
-    per_second,
-    p99_us: 500,
-    read_p99_us: 500,
-    write_p99_us: none,
-  }
-}
-
-fn done(steps: [Step]) -> Sweep {
-  Sweep {
-    label: none,
-    started_at: Moment.epoch(),
-    target_us,
-    depths: steps.map(step => step.depth),
-    step_ms: 1000,
-    state: :done,
-    steps: copy steps,
-  }
-}
-
-fn close_race() -> Sweep { done([good(2, 949), good(4, 950), good(8, 1000)]) }
+fn close_race() -> Sweep { done_sweep([step(2, 949), step(4, 950), step(8, 1000)]) }
 
 test "95 percent of the best throughput is enough, and less isn't" {
   expect close_race().recommended() == 4 and not close_race().needs_more_load()
@@ -55,9 +28,9 @@ test "a depth that wasn't reached isn't recommended, and calls for more load" {
 
 test "averaging under half of a depth calls for more load, and the step still qualifies" {
   var sweep = close_race()
-  sweep.steps[1].in_flight_us = 2_000_000
+  sweep.steps[1].in_flight_us = 4_000_000
   expect not sweep.needs_more_load()
-  sweep.steps[1].in_flight_us = 1_999_999
+  sweep.steps[1].in_flight_us = 3_999_999
   expect sweep.needs_more_load() and sweep.recommended() == 4
 }
 
@@ -66,11 +39,11 @@ test "only a sweep that's done has a recommendation" {
   expect Sweep { ..close_race(), state }.recommended() is none
 }
 
-expect done([good(1, 0)]).recommended() is none
-expect done([good(1, 7), good(2, 7), good(4, 3)]).recommended() == 1
+expect done_sweep([step(1, 0)]).recommended() is none
+expect done_sweep([step(1, 7), step(2, 7), step(4, 3)]).recommended() == 1
 
 // A device that takes over a second for each command still qualifies.
-expect done([Step { ..good(1, 0), completed: 1 }]).recommended() == 1
+expect done_sweep([Step { ..step(1, 0), completed: 1 }]).recommended() == 1
 
 expect default_depths(Settings {}) == [1, 2, 4, 8, 16, 32, 64]
 expect default_depths(Settings { floor: 3, ceiling: 20 }) == [3, 6, 12, 20]

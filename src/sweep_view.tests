@@ -1,42 +1,21 @@
+import ./fixtures { done_sweep, step }
 import ./sweep { Progress }
-import ./tuning { Depth }
-
-fn step(depth: Depth, per_second: Size, p99_us: Int?) -> Step {
-  Step {
-    depth,
-    most_in_flight: depth,
-    completed: 2 * per_second,
-    failed: 0,
-    elapsed_us: 2_000_000,
-    per_second,
-    p99_us,
-    read_p99_us: p99_us,
-    write_p99_us: none,
-  }
-}
-
-fn sweep_of(state: Progress, steps: [Step]) -> Sweep {
-  Sweep {
-    label: "fw 2.1",
-    started_at: Moment.epoch(),
-    target_us: 2000,
-    depths: [1, 2, 4],
-    step_ms: 2000,
-    state,
-    steps: copy steps,
-  }
-}
 
 fn finished() -> Sweep {
-  sweep_of(:done, [step(1, 500, 1000), step(2, 1000, 2000), step(4, 1000, 4000)])
+  done_sweep([step(1, 500, 1000), step(2, 1000, 2000), step(4, 1000, 4000)])
+}
+
+// The same sweep, with just these of its three steps.
+fn unfinished(state: Progress, steps: [Step]) -> Sweep {
+  Sweep { ..finished(), state, steps: copy steps }
 }
 
 test "the sentence gives the recommendation, or why there's none" {
   expect verdict(finished()).starts_with("Use depth 2,")
     and not verdict(finished()).contains("clients")
-  expect verdict(sweep_of(:running, [])).ends_with("since the sweep is still running.")
-  expect verdict(sweep_of(:canceled, [])).ends_with("since the sweep was canceled.")
-  expect verdict(sweep_of(:interrupted, [])).ends_with("since the sweep was interrupted.")
+  expect verdict(unfinished(:running, [])).ends_with("since the sweep is still running.")
+  expect verdict(unfinished(:canceled, [])).ends_with("since the sweep was canceled.")
+  expect verdict(unfinished(:interrupted, [])).ends_with("since the sweep was interrupted.")
 
   var poor = Sweep { ..finished(), target_us: 999 }
   expect verdict(poor) == "There is no recommendation, since each step had a p99 over the target."
@@ -52,7 +31,7 @@ test "the sentence says when more clients are needed, even beside a recommendati
 }
 
 test "the table has each step's figures, and a row for each depth to come" {
-  shown = step_table(sweep_of(:running, [Step { ..step(1, 600, 1500), failed: 3 }])).text()
+  shown = step_table(unfinished(:running, [Step { ..step(1, 600, 1500), failed: 3 }])).text()
   expect shown.contains(
     "<td>1</td><td>1</td><td>1,200</td><td>3</td><td>600</td><td>1,500</td><td>1,500</td><td>–</td>"
       + "<td>had failures</td>"
@@ -68,7 +47,7 @@ test "the chart draws throughput and p99 by depth, each to its own scale" {
 }
 
 test "a step with no samples has no p99 in the chart" {
-  shown = chart(sweep_of(:running, [step(1, 0, none), step(2, 0, 1000)])).text()
+  shown = chart(unfinished(:running, [step(1, 0, none), step(2, 0, 1000)])).text()
   expect shown.contains(`points="100,120 300,120 "`) and shown.contains(`points="300,60 "`)
 }
 

@@ -2,7 +2,7 @@ import tasks
 import server/scenarios { Peers, anonymous, power_loss, set_disk_fault }
 import ./rig {
   FakeDevice, cancel_sweep, command, get_sweep, patch_settings, send, start_sweep, status,
-  with_server,
+  with_old_store, with_server,
 }
 
 with scenarios, Peers = FakeDevice {}
@@ -141,8 +141,7 @@ test "a full disk doesn't keep the proxy from starting after a sweep was interru
 const old_sweep = embed "../test/old_sweep/"
 
 test "a sweep that an older build saved reads as it did then" {
-  paths = old_sweep.map(((name, _)) => "data/{name}")
-  with_server(files: List.filled_by(paths.size, at => (paths[at][..], old_sweep[at].1)), () => {
+  with_old_store(old_sweep, () => {
     expect get_sweep(1).body
       == `{"id":1,"label":null,"started_at":"2027-01-07T17:21:38.540Z","target_us":200000,`
         + `"depths":[1],"step_ms":1000,"state":"done","steps":[{"depth":1,"most_in_flight":1,`

@@ -1,4 +1,4 @@
-fn at(time: Duration) -> MonotonicTime { MonotonicTime.distant_past() + time }
+import ./fixtures { at }
 
 fn Tally.complete(edit self, op: Op, latency_us: Int, ended: Duration) {
   @note_in_flight(1, @last_ended)
