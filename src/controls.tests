@@ -1,7 +1,7 @@
 import json
 import tasks
 import server/scenarios { Peers, anonymous, power_loss, start, wait }
-import ./rig { FakeDevice, burst, patch_settings, start_at_depth, with_server }
+import ./rig { FakeDevice, burst, patch_settings, start_at_depth, start_long_window, with_server }
 
 with scenarios, Peers = FakeDevice {}
 
@@ -89,8 +89,7 @@ test "each engineer is told what has become of their change" (
   is_brief: Bool,
 ) {
   with_server(() => {
-    start_at_depth(4)
-    expect patch_settings(`{"window_ms":60000}`).status() == 200
+    start_long_window(4)
     _ = tasks.all(
       () => burst(4, if is_brief { 3s } else { 20s }),
       () => tasks.map_index(changes.size, turn => {

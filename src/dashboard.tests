@@ -1,7 +1,7 @@
 import server/scenarios { Peers, anonymous, wait }
 import ./rig {
-  FakeDevice, burst, cancel_sweep, start_sweep, depth, patch_settings, start_at_depth, with_server,
-  command, send,
+  FakeDevice, burst, cancel_sweep, start_sweep, depth, patch_settings, start_at_depth,
+  start_long_window, with_server, command, send,
 }
 
 with scenarios, Peers = FakeDevice {}
@@ -21,7 +21,7 @@ test "every watcher hears of a new depth, and nothing while the proxy is idle" {
 
 test "a watcher hears of latency before its window ends" {
   with_server(() => {
-    expect patch_settings(`{"window_ms":60000}`).status() == 200
+    start_long_window(1, target: 10ms)
     watcher = anonymous().stream("/events")
     _ = watcher.read_for(2s)
     _ = burst(1, 200ms)

@@ -136,8 +136,7 @@ test "however slow the disk is at a shutdown, each change of depth is saved or r
   disk_delay = each(1ms, 150ms, 700ms, 4s, 20s)
   raises = each(1, 2, 7)
   with_server(() => {
-    start_at_depth(1)
-    expect patch_settings(`{"window_ms":100}`).status() == 200
+    start_at_depth(1, window: 100ms)
     wait(1s)
     set_disk_fault(:slow(disk_delay))
     since = checkpoint()

@@ -1,7 +1,7 @@
 // A fake device and its clients, for the tests that run the whole server.
 import json
 import tasks
-import server/scenarios { FakeResponse, PeerRequest, Peers, Reply, anonymous, peer_address }
+import server/scenarios { FakeResponse, PeerRequest, Peers, Reply, anonymous, peer_address, wait }
 import ./main
 
 // Each command scripts its own delay and status, and gets itself back as the answer.
@@ -90,17 +90,18 @@ pub fn status() -> Reply { anonymous().get("/status") }
 
 pub fn depth() -> Int { status().int_at("depth") }
 
-// Starts a window of a second at this depth, with a target of 100 ms and bounds of 1 and 64.
-pub fn start_at_depth(depth: Int) {
-  expect patch_settings("\{\"floor\":{depth},\"target_us\":100000\}").status() == 200
-  expect patch_settings(`{"floor":1}`).status() == 200
+// Begins a window at this depth, with bounds of 1 and 64.
+pub fn start_at_depth(depth: Int, window: Duration = 1s, target: Duration = 100ms) {
+  pinned = json.object().put("floor", depth).put("ceiling", depth).put("target_us", target.micros())
+  expect patch_settings(pinned.finish()).status() == 200
+  widened = json.object().put("floor", 1).put("ceiling", 64).put("window_ms", window.ms())
+  expect patch_settings(widened.finish()).status() == 200
 }
 
-// Starts a window of this length at a depth of 20, with a target of 200 ms and bounds of 1 and 64.
-pub fn stand_at_20(window: Duration) {
-  expect patch_settings(`{"target_us":200000,"floor":20,"ceiling":20}`).status() == 200
-  expect patch_settings("\{\"floor\":1,\"ceiling\":64,\"window_ms\":{window.ms()}\}").status()
-    == 200
+// The same, with a window of a minute, so that latency doesn't move the depth during the test.
+pub fn start_long_window(depth: Int, target: Duration = 100ms) {
+  start_at_depth(depth, window: 1m, target: target)
+  wait(1s)  // History's entries for those settings are saved after the replies.
 }
 
 pub fn start_sweep(body: Str) -> Reply { anonymous().post("/sweeps", body) }

@@ -4,8 +4,8 @@ import server/scenarios {
   set_peer, wait,
 }
 import ./rig {
-  FakeDevice, burst, cancel_sweep, start_at_depth, command, depth, get_sweep, keep_busy,
-  patch_settings, send, start_sweep, status, with_server,
+  FakeDevice, burst, cancel_sweep, start_at_depth, start_long_window, command, depth, get_sweep,
+  keep_busy, patch_settings, send, start_sweep, status, with_server,
 }
 
 with scenarios, Peers = FakeDevice {}
@@ -87,8 +87,7 @@ test "a step holds new commands back until its own have ended" {
 test "a sweep that's ended in a deep step sends no more until the tuned depth has room" {
   (is_by_settings, expected) = each((false, 20), (true, 8))
   with_server(() => {
-    start_at_depth(20)
-    expect patch_settings(`{"window_ms":60000}`).status() == 200
+    start_long_window(20)
     expect start_sweep(`{"depths":[4,32]}`).status() == 201
     _ = tasks.all(
       () => keep_busy(64, 700ms, 5s),
@@ -109,7 +108,7 @@ test "a sweep that's ended in a deep step sends no more until the tuned depth ha
 
     // History knows of the tuned depth and the settings, and nothing of the step's depth.
     newest = anonymous().get("/history")
-    expect newest.int_at("entries.size") == if is_by_settings { 4 } else { 3 }
+    expect newest.int_at("entries.size") == if is_by_settings { 3 } else { 2 }
     expect newest.int_at("entries.0.depth_before") == 20
     expect newest.int_at("entries.0.depth") == expected
   })
@@ -200,9 +199,7 @@ test "a failure counts in its step, and is a sample only if it's slow" {
 
 test "a busy answer in a step is one of its failures, and cuts nothing" {
   with_server(() => {
-    start_at_depth(20)
-    expect patch_settings(`{"window_ms":60000}`).status() == 200
-    wait(1s)  // The entry for that is saved after the reply.
+    start_long_window(20)
     before = history()
     expect start_sweep(`{"depths":[1,2],"step_ms":500}`).status() == 201
     _ = send(command(1ms))
@@ -401,8 +398,7 @@ test "after a cancel, the device gets nothing more until it has fewer than the t
 
 test "while clients and engineers act at once on a sweep, the commands in flight fit the depth" {
   with_server(() => {
-    start_at_depth(2)
-    expect patch_settings(`{"window_ms":60000}`).status() == 200
+    start_long_window(2)
     _ = simulate(only: [], () => {
       expect start_sweep(`{"depths":[1,4],"step_ms":100}`).status() == 201
       tasks.all(

@@ -1,8 +1,8 @@
 import tasks
 import server/scenarios { Peers, Reply, anonymous, checkpoint, send_sigterm, set_peer, start, wait }
 import ./rig {
-  FakeDevice, burst, command, depth, keep_busy, patch_settings, send, stand_at_20, start_at_depth,
-  status, with_server,
+  FakeDevice, burst, command, depth, keep_busy, patch_settings, send, start_at_depth,
+  start_long_window, status, with_server,
 }
 
 with scenarios, Peers = FakeDevice {}
@@ -58,8 +58,7 @@ test "one slow command in a hundred doesn't cut the depth, and two do" {
 
 test "short windows end on time, and each adds one" {
   with_server(() => {
-    start_at_depth(1)
-    expect patch_settings(`{"window_ms":100}`).status() == 200
+    start_at_depth(1, window: 100ms)
     started = Clock.monotonic()
     while Clock.monotonic() - started < 1030ms { _ = send(command(10ms)) }
     expect depth() == 11
@@ -68,7 +67,7 @@ test "short windows end on time, and each adds one" {
 
 test "a patch that changes no value doesn't start the window again" {
   with_server(() => {
-    stand_at_20(window: 2s)
+    start_at_depth(20, window: 2s, target: 200ms)
     expect send(command(1ms)).status() == 200
     wait(1500ms)
     before = anonymous().get("/history").int_at("entries.size")
@@ -106,7 +105,7 @@ test "quick failures don't raise the depth, and a timeout cuts it" {
 
 test "quick failures don't stop the one success among them from raising the depth" {
   with_server(() => {
-    stand_at_20(window: 1s)
+    start_at_depth(20, target: 200ms)
     for _ in 0..9 { expect send(command(1ms, status: 503)).status() == 503 }
     expect send(command(1ms)).status() == 200
     wait(1200ms)
@@ -192,8 +191,7 @@ test "while clients and engineers act at once, the commands in flight fit the de
 
 test "a ceiling that's taken back while it waits never comes into force" {
   with_server(() => {
-    start_at_depth(4)
-    expect patch_settings(`{"window_ms":60000}`).status() == 200
+    start_long_window(4)
     _ = tasks.all(
       () => burst(4, 8s),
       () => {
@@ -247,16 +245,9 @@ test "a cut for a busy answer is logged and saved, though its window had no samp
   })
 }
 
-// Starts a window of a minute at a depth of 20.
-fn start_long_window() {
-  start_at_depth(20)
-  expect patch_settings(`{"window_ms":60000,"target_us":10000}`).status() == 200
-  wait(1s)
-}
-
 test "a busy answer reaches its client and cuts the depth at once, which outlasts a restart" {
   with_server(() => {
-    start_long_window()
+    start_long_window(20)
     since = checkpoint()
     Peers.answer = `{"error":"queue full"}`
     reply = send(command(1ms, status: 429, lba: 1))
@@ -277,7 +268,7 @@ test "a busy answer reaches its client and cuts the depth at once, which outlast
 
 test "a restart forgets the last cut, so the next busy answer cuts at once" {
   with_server(() => {
-    stand_at_20(window: 1m)
+    start_at_depth(20, window: 1m, target: 200ms)
     send_busy()
     wait(50ms)
     expect depth() == 10
@@ -293,7 +284,7 @@ test "a restart forgets the last cut, so the next busy answer cuts at once" {
 test "a busy answer cuts by the factor, rounding down, as far as the floor" {
   (change, expected) = each((`{"cut_factor":0.29}`, 5), (`{"floor":16}`, 16))
   with_server(() => {
-    start_long_window()
+    start_long_window(20)
     expect patch_settings(change).status() == 200
     send_busy()
     wait(50ms)
@@ -303,7 +294,7 @@ test "a busy answer cuts by the factor, rounding down, as far as the floor" {
 
 test "other failures aren't busy answers" {
   with_server(() => {
-    start_long_window()
+    start_long_window(20, target: 10ms)
     before = newest_entry().body
     for failure in [500, 503] { _ = send(command(1ms, status: failure)) }
     set_peer("device", :down)
@@ -315,7 +306,7 @@ test "other failures aren't busy answers" {
 
 test "a slow busy answer is a sample of the window that it ends, and makes one cut" {
   with_server(() => {
-    start_long_window()
+    start_long_window(20)
     _ = burst(3, 1ms)
     _ = send(command(200ms, status: 429))
     wait(130s)
@@ -343,7 +334,7 @@ test "the place that a busy answer frees isn't given to the next in line" {
 
 test "many busy answers at once make one cut in a window" {
   with_server(() => {
-    start_long_window()
+    start_long_window(20)
     _ = simulate(only: [], () => tasks.map_index(6, _ => send_busy()))
     wait(1s)
     send_busy()
@@ -374,8 +365,7 @@ test "new settings neither hasten a second cut nor put it off" {
 // setting. The scene starts 200 ms after the first cut, and has 7 s.
 fn after_busy_and_change(change: Str, scene: fn()) {
   with_server(() => {
-    start_at_depth(20)
-    expect patch_settings(`{"window_ms":3000,"target_us":200000}`).status() == 200
+    start_at_depth(20, window: 3s, target: 200ms)
     _ = tasks.all(
       () => {
         send_busy()
