@@ -1,6 +1,8 @@
 import tasks
 import server/scenarios { Peers, anonymous, checkpoint, send_sigterm, set_peer, wait }
-import ./rig { FakeDevice, burst, command, patch_settings, send, start_sweep, with_server }
+import ./rig {
+  FakeDevice, burst, command, numbered_command, patch_settings, send, start_sweep, with_server,
+}
 
 with scenarios, Peers = FakeDevice {}
 
@@ -11,7 +13,7 @@ fn fix_depth(depth: Int) {
 test "a command and its answer pass through unchanged" {
   with_server(() => {
     for status in [200, 201, 302, 401, 416, 500, 503] {
-      body = " {command(1ms, status, lba: status)} "
+      body = " {numbered_command(status, 1ms, status)} "
       reply = send(body)
       expect reply.status() == status and reply.body == body
       expect Peers.received.last() == body
@@ -78,10 +80,10 @@ test "a client that leaves keeps its place at the device, but not its place in l
   with_server(() => {
     fix_depth(1)
     impatient = anonymous().with_timeout(1s)
-    _ = impatient.post("/commands", command(5s, lba: 1))
-    _ = impatient.post("/commands", command(5s, lba: 2))
-    expect send(command(1ms, lba: 3)).status() == 200
-    expect Peers.received == [command(5s, lba: 1), command(1ms, lba: 3)]
+    _ = impatient.post("/commands", numbered_command(1, 5s))
+    _ = impatient.post("/commands", numbered_command(2, 5s))
+    expect send(numbered_command(3, 1ms)).status() == 200
+    expect Peers.received == [numbered_command(1, 5s), numbered_command(3, 1ms)]
     expect Peers.most_at_once == 1
   })
 }
@@ -134,7 +136,7 @@ test "whatever fails, a command reaches the device at most once" {
   with_server(() => {
     replies = simulate(() => burst(2, 10ms))
     for lba, reply in replies {
-      times = Peers.received.count(body => body == command(10ms, lba: lba))
+      times = Peers.received.count(body => body == numbered_command(lba, 10ms))
       expect times <= 1
       if reply.end is :status(200) { expect times == 1 }
       if reply.end is :status(503) { expect times == 0 }
@@ -155,7 +157,7 @@ test "a shutdown sends commands for 8 s, and answers the rest with 503" {
 
     expect Peers.received.size == 9
     for lba, reply in replies {
-      expect reply.status() == if Peers.received.has(command(1s, lba: lba)) { 200 } else { 503 }
+      expect reply.status() == if Peers.received.has(numbered_command(lba, 1s)) { 200 } else { 503 }
     }
   })
 }
@@ -181,9 +183,9 @@ test "the log doesn't say that a command timed out when its client left the line
     fix_depth(1)
     since = checkpoint()
     impatient = anonymous().with_timeout(100ms)
-    for lba in [1, 2] { _ = impatient.post("/commands", command(1s, lba: lba)) }
+    for lba in [1, 2] { _ = impatient.post("/commands", numbered_command(lba, 1s)) }
     wait(2s)
-    expect Peers.received == [command(1s, lba: 1)] and not since.was_logged("timed_out")
+    expect Peers.received == [numbered_command(1, 1s)] and not since.was_logged("timed_out")
   })
 }
 
@@ -222,7 +224,7 @@ test "at a shutdown, each command gets the device's answer if it was sent, and o
   is_sweeping: Bool,
 ) {
   bodies = List.filled_by(script.size, lba => {
-    command(script[lba].takes_s * 1s, if script[lba].is_refused { 507 } else { 200 }, lba)
+    numbered_command(lba, script[lba].takes_s * 1s, if script[lba].is_refused { 507 } else { 200 })
   })
 
   with_server(() => {

@@ -5,14 +5,14 @@ const fast = Summary { samples: 1, p99_us: 999 }
 const slow = Summary { samples: 1, p99_us: 1001 }
 
 // A gate that commands 1 to `commands` have arrived at.
-fn busy_gate(depth: Depth, commands: Int) -> Gate {
+fn gate_with(depth: Depth, commands: Int) -> Gate {
   var gate = Gate(usual, depth, at(0s))
   for ticket in 1..=commands { gate.arrive(ticket) }
   gate
 }
 
 test "commands beyond the depth wait, and go in the order that they came" {
-  var gate = busy_gate(depth: 2, commands: 4)
+  var gate = gate_with(depth: 2, commands: 4)
   expect gate.in_flight == Set.of([1, 2])
   expect gate.leave(2) == [3]
   expect gate.leave(1) == [4]
@@ -20,20 +20,20 @@ test "commands beyond the depth wait, and go in the order that they came" {
 }
 
 test "a command that gives up waiting is never admitted" {
-  var gate = busy_gate(depth: 1, commands: 3)
+  var gate = gate_with(depth: 1, commands: 3)
   expect gate.leave(2) == []
   expect gate.leave(1) == [3]
 }
 
 test "leaving twice frees one place" {
-  var gate = busy_gate(depth: 1, commands: 3)
+  var gate = gate_with(depth: 1, commands: 3)
   expect gate.leave(1) == [2]
   expect gate.leave(1) == []
   expect gate.in_flight == Set.of([2])
 }
 
 test "a closed gate lets no command go, however much room is made" {
-  var gate = busy_gate(depth: 1, commands: 2)
+  var gate = gate_with(depth: 1, commands: 2)
   gate.close()
   expect gate.in_flight == Set.of([1]) and gate.leave(1) == []
   gate.arrive(3)
@@ -48,14 +48,14 @@ expect Gate(Settings { floor: 4, ceiling: 8 }, 1, at(0s)).depth == 4
 expect Gate(Settings { floor: 4, ceiling: 8 }, 20, at(0s)).depth == 8
 
 test "a raise lets one more command go, and the next window meets the last" {
-  var gate = busy_gate(depth: 2, commands: 4)
+  var gate = gate_with(depth: 2, commands: 4)
   gate.end_window(at(1s), fast)
   expect gate.settle(at(1.1s)) == [3]
   expect gate.depth == 3 and gate.window_start == at(1s)
 }
 
 test "a cut holds commands back at once, and lands in one step when the rest fit" {
-  var gate = busy_gate(depth: 4, commands: 6)
+  var gate = gate_with(depth: 4, commands: 6)
   gate.end_window(at(1s), slow)
   expect gate.leave(1) == [] and gate.settle(at(2s)) == [] and gate.depth == 4
 
@@ -65,7 +65,7 @@ test "a cut holds commands back at once, and lands in one step when the rest fit
 }
 
 test "a second cut waits for a whole window after the first has landed" {
-  var gate = busy_gate(depth: 16, commands: 0)
+  var gate = gate_with(depth: 16, commands: 0)
   gate.end_window(at(1s), slow)
   _ = gate.settle(at(1.5s))
 
@@ -79,7 +79,7 @@ test "a second cut waits for a whole window after the first has landed" {
 }
 
 test "a lower ceiling comes into force with its depth, once the commands in flight fit" {
-  var gate = busy_gate(depth: 3, commands: 4)
+  var gate = gate_with(depth: 3, commands: 4)
   expect gate.configure(Settings { ..usual, ceiling: 2 }) == []
   expect gate.settle(at(1ms)) == [] and gate.depth == 3 and gate.settings == usual
   expect gate.leave(1) == [] and gate.settle(at(2ms)) == []
@@ -87,7 +87,7 @@ test "a lower ceiling comes into force with its depth, once the commands in flig
 }
 
 test "new settings leave a depth that's within their bounds alone" {
-  var gate = busy_gate(depth: 8, commands: 0)
+  var gate = gate_with(depth: 8, commands: 0)
   changed = each(
     Settings { ..usual, cut_factor: 0.25 },
     Settings { ..usual, target_us: 1 },
@@ -101,13 +101,13 @@ test "new settings leave a depth that's within their bounds alone" {
 }
 
 test "a higher floor lets commands go" {
-  var gate = busy_gate(depth: 1, commands: 4)
+  var gate = gate_with(depth: 1, commands: 4)
   expect gate.configure(Settings { ..usual, floor: 3 }) == []
   expect gate.settle(at(1ms)) == [2, 3]
 }
 
 test "newer settings replace those that are waiting, but not a cut" {
-  var gate = busy_gate(depth: 3, commands: 4)
+  var gate = gate_with(depth: 3, commands: 4)
   _ = gate.configure(Settings { ..usual, ceiling: 1 })
   expect gate.leave(1) == []
   expect gate.configure(usual) == [4]
@@ -118,7 +118,7 @@ test "newer settings replace those that are waiting, but not a cut" {
 }
 
 test "a window with a busy answer ends in a cut, whatever its p99" {
-  var gate = busy_gate(depth: 7, commands: 0)
+  var gate = gate_with(depth: 7, commands: 0)
   gate.note_busy(at(500ms))
   window = each(fast, slow, Summary { samples: 1, p99_us: 1000 }, Summary {})
   gate.end_window(at(1s), window)
@@ -139,7 +139,7 @@ test "at the floor, a busy answer is only blamed for a rise that it prevented" {
 test "a busy answer that comes while a window is being judged belongs to the next" {
   was_busy_before = each(false, true)
   is_planned_first = each(false, true)
-  var gate = busy_gate(depth: 1, commands: 0)
+  var gate = gate_with(depth: 1, commands: 0)
   if was_busy_before { gate.note_busy(at(500ms)) }
   if is_planned_first { gate.end_window(at(1s), fast) }
   gate.note_busy(at(1.1s))
@@ -152,7 +152,7 @@ test "a busy answer that comes while a window is being judged belongs to the nex
 }
 
 test "a busy answer that comes while a cut waits doesn't call for another" {
-  var gate = busy_gate(depth: 4, commands: 3)
+  var gate = gate_with(depth: 4, commands: 3)
   gate.end_window(at(1s), slow)
   gate.note_busy(at(1.5s))
   _ = gate.leave(1)
@@ -162,7 +162,7 @@ test "a busy answer that comes while a cut waits doesn't call for another" {
 }
 
 test "a busy answer holds commands back at once, and its cut lands once its window is judged" {
-  var gate = busy_gate(depth: 4, commands: 6)
+  var gate = gate_with(depth: 4, commands: 6)
   gate.note_busy(at(1ms))
   expect gate.leave(1) == [] and gate.leave(2) == [] and gate.leave(3) == [5]
   expect gate.settle(at(2ms)) == [] and gate.depth == 4
@@ -176,7 +176,7 @@ test "a busy answer holds commands back at once, and its cut lands once its wind
 }
 
 test "neither new settings nor a sweep displace a busy answer's cut" {
-  var gate = busy_gate(depth: 8, commands: 0)
+  var gate = gate_with(depth: 8, commands: 0)
   gate.note_busy(at(1ms))
   if each(false, true) { gate.hold() }
   _ = gate.configure(Settings { ..usual, ceiling: 9 })
@@ -187,7 +187,7 @@ test "neither new settings nor a sweep displace a busy answer's cut" {
 }
 
 test "a busy answer waits until the last cut is a window old, whatever comes between" {
-  var gate = busy_gate(depth: 16, commands: 0)
+  var gate = gate_with(depth: 16, commands: 0)
   if each(false, true) { gate.note_busy(at(900ms)) }
   gate.end_window(at(1s), slow)
   _ = gate.settle(at(1.5s))
@@ -207,7 +207,7 @@ test "a busy answer waits until the last cut is a window old, whatever comes bet
 
 // A gate that tuning left at a depth of 3, in a step that commands 1 to 9 have arrived at.
 fn stepping_gate(depth: Depth) -> Gate {
-  var gate = busy_gate(depth: 3, commands: 0)
+  var gate = gate_with(depth: 3, commands: 0)
   gate.hold()
   for ticket in 1..=9 { gate.arrive(ticket) }
   expect gate.start_step(depth).size == depth
@@ -215,7 +215,7 @@ fn stepping_gate(depth: Depth) -> Gate {
 }
 
 test "a step begins with nothing in flight, and the line keeps its order" {
-  var gate = busy_gate(depth: 1, commands: 4)
+  var gate = gate_with(depth: 1, commands: 4)
   gate.hold()
   expect gate.start_step(2) == [] and gate.leave(1) == []
   expect gate.start_step(65) == [] and gate.start_step(2) == [2, 3]
@@ -230,7 +230,7 @@ test "no window ends during a sweep, and a new one begins after it" {
 }
 
 test "a cut that's waiting lands before a sweep's first step, and the sweep returns to it" {
-  var gate = busy_gate(depth: 4, commands: 0)
+  var gate = gate_with(depth: 4, commands: 0)
   gate.end_window(at(1s), slow)
   gate.hold()
   gate.arrive(1)
@@ -257,7 +257,7 @@ test "settings that come as a sweep ends start from the tuned depth, and not the
 
 // A gate that was cut to a depth of 8 at 1 s, and has 8 commands in flight.
 fn just_cut_gate() -> Gate {
-  var gate = busy_gate(depth: 16, commands: 8)
+  var gate = gate_with(depth: 16, commands: 8)
   gate.end_window(at(1s), slow)
   _ = gate.settle(at(1s))
   gate

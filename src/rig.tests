@@ -3,12 +3,13 @@ import json
 import tasks
 import server/scenarios { FakeResponse, PeerRequest, Peers, Reply, anonymous, peer_address, wait }
 import ./main
+import ./tally { Op }
 
 // Each command scripts its own delay and status, and gets itself back as the answer.
 pub shared type FakeDevice {
   pub received: List<Text> = [],
   pub most_at_once: Int = 0,
-  pub busy_until: List<MonotonicTime> = [],
+  pub held_until: List<MonotonicTime> = [],  // When each command that it has will end.
   pub spans: List<(MonotonicTime, MonotonicTime)> = [],  // From each command to its answer.
   pub channels: Int? = none,  // With these, it serves that many at once, in order.
   pub answer: Text? = none,  // It's sent in place of the command.
@@ -20,17 +21,17 @@ pub FakeDevice is Peers {
     @received.push(request.body)
 
     now = Clock.monotonic()  // A simulation skews the date, so `request.at` can't time a delay.
-    @busy_until.retain(end => end > now)
+    @held_until.retain(end => end > now)
     free_at = if @channels is some(channels) {
-      @busy_until.sorted().reversed().get(channels - 1)
+      @held_until.sorted().reversed().get(channels - 1)
     } else {
       none
     }
 
     delay_ms = ((free_at else now) - now).ms() + request.int_at("delay_ms")
-    @busy_until.push(now + delay_ms * 1ms)
+    @held_until.push(now + delay_ms * 1ms)
     @spans.push((now, now + delay_ms * 1ms))
-    @most_at_once = max(@most_at_once, @busy_until.size)
+    @most_at_once = max(@most_at_once, @held_until.size)
     FakeResponse { status: request.int_at("status"), body: @answer else request.body, delay_ms }
   }
 }
@@ -38,7 +39,7 @@ pub FakeDevice is Peers {
 // Forgets all but the commands that the device has now.
 pub fn FakeDevice.count_afresh(edit self) {
   now = Clock.monotonic()
-  @most_at_once = @busy_until.count(end => end > now)
+  @most_at_once = @held_until.count(end => end > now)
 }
 
 pub fn with_server(files: [(Str, [u8])] = [], scene: fn()) {
@@ -59,24 +60,31 @@ pub fn with_old_store(store: [(Str, [u8])], scene: fn()) {
   with_server(files, scene)
 }
 
-pub fn command(delay: Duration, status: Int = 200, lba: Int = 0) -> Text {
+// A command that the fake device answers with this status, after this delay.
+pub fn command(delay: Duration, status: Int = 200, op: Op = :read, lba: Int = 0) -> Text {
   json.object()
-    .put("op", if lba % 2 == 0 { "read" } else { "write" })
+    .put("op", op.name)
     .put("lba", lba)
     .put("delay_ms", delay.ms())
     .put("status", status)
     .finish()
 }
 
+// One of several commands that a test has to tell apart. Its `lba` is its number. Even numbers read
+// and odd ones write, so that the test has both.
+pub fn numbered_command(number: Int, delay: Duration, status: Int = 200) -> Text {
+  command(delay, status, if number % 2 == 0 { :read } else { :write }, lba: number)
+}
+
 pub fn send(body: Str) -> Reply { anonymous().post("/commands", body) }
 
-// Sends that many commands at once, and returns their replies.
+// Sends that many commands at once, numbered from 0, and returns their replies.
 pub fn burst(commands: Size, delay: Duration) -> List<Reply> {
-  tasks.map_index(commands, lba => send(command(delay, lba: lba)))
+  tasks.map_index(commands, number => send(numbered_command(number, delay)))
 }
 
 // Has each client keep one read outstanding for a time.
-pub fn keep_busy(clients: Size, delay: Duration, time: Duration) {
+pub fn keep_reading(clients: Size, delay: Duration, time: Duration) {
   started = Clock.monotonic()
   _ = tasks.map_index(
     clients,

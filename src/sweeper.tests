@@ -5,7 +5,7 @@ import server/scenarios {
 }
 import ./rig {
   FakeDevice, burst, cancel_sweep, start_at_depth, start_long_window, command, depth, get_sweep,
-  keep_busy, patch_settings, send, start_sweep, status, with_server,
+  keep_reading, patch_settings, send, start_sweep, status, with_server,
 }
 
 with scenarios, Peers = FakeDevice {}
@@ -24,7 +24,7 @@ fn sweep_four_channels(clients: Size) {
   Peers.channels = 4
   expect patch_settings(`{"target_us":150000}`).status() == 200
   expect start_sweep(`{"depths":[1,2,4,8,32]}`).status() == 201
-  keep_busy(clients, 50ms, 11s)
+  keep_reading(clients, 50ms, 11s)
   expect get_sweep(1).text_at("state") == "done" and status().json_at("sweep") == "null"
 }
 
@@ -60,7 +60,7 @@ test "a step holds new commands back until its own have ended" {
     _ = tasks.all(
       () => {
         wait(100ms)
-        send(command(300ms, lba: 1))
+        send(command(300ms, op: :write))
       },
       () => {
         wait(300ms)
@@ -90,7 +90,7 @@ test "a sweep that's ended in a deep step sends no more until the tuned depth ha
     start_long_window(20)
     expect start_sweep(`{"depths":[4,32]}`).status() == 201
     _ = tasks.all(
-      () => keep_busy(64, 700ms, 5s),
+      () => keep_reading(64, 700ms, 5s),
       () => {
         wait(3s)
         expect depth() == 32 and status().int_at("in_flight") == 32
@@ -140,7 +140,7 @@ test "a sweep drops the running window, the sliding p99 goes on, and then tuning
     before = history()
     _ = send(command(200ms))
     expect start_sweep(`{"depths":[2],"step_ms":3000}`).status() == 201
-    keep_busy(2, 300ms, 2500ms)
+    keep_reading(2, 300ms, 2500ms)
     expect is_near(status().int_at("recent.p99_us"), 300_000) and depth() == 2
 
     wait(400ms)
@@ -182,7 +182,7 @@ test "a failure counts in its step, and is a sample only if it's slow" {
     expect start_sweep(`{"depths":[1]}`).status() == 201
     _ = send(command(10ms))
     _ = send(command(50ms, status: 503))
-    _ = send(command(200ms, status: 416, lba: 1))
+    _ = send(command(200ms, status: 416, op: :write))
     set_peer("device", :down)
     _ = send(command(1ms))
     expect send(`{"op":"format"}`).status() == 400
@@ -361,7 +361,7 @@ test "the steps count each command that they sent, and none from before or after
             command(
               one.takes_ms * 1ms,
               if one.is_refused { 503 } else { 200 },
-              if one.is_write { 1 } else { 0 },
+              if one.is_write { :write } else { :read },
             )
           )
         })
@@ -439,7 +439,7 @@ test "one burst in each step doesn't hide that a sweep had too few clients" {
     expect patch_settings(`{"target_us":200000}`).status() == 200
     expect start_sweep(`{"depths":[2,8,32]}`).status() == 201
     _ = tasks.all(
-      () => keep_busy(2, 10ms, 6500ms),
+      () => keep_reading(2, 10ms, 6500ms),
       () => tasks.map_index(3, step => {
         wait(1s + step * 2s)
         burst(32, 10ms)
@@ -461,7 +461,7 @@ test "clients that keep every depth full are enough" {
   with_server(() => {
     expect patch_settings(`{"target_us":200000}`).status() == 200
     expect start_sweep(`{"depths":[2,8,32],"step_ms":500}`).status() == 201
-    keep_busy(32, 50ms, 2s)
+    keep_reading(32, 50ms, 2s)
     expect get_sweep(1).int_at("recommended") == 32
     expect get_sweep(1).json_at("needs_more_load") == "false"
     expect not anonymous().get("/").contains("More clients")

@@ -1,7 +1,7 @@
 import tasks
 import server/scenarios { Peers, Reply, anonymous, checkpoint, send_sigterm, set_peer, start, wait }
 import ./rig {
-  FakeDevice, burst, command, depth, keep_busy, patch_settings, send, start_at_depth,
+  FakeDevice, burst, command, depth, keep_reading, patch_settings, send, start_at_depth,
   start_long_window, status, with_server,
 }
 
@@ -250,7 +250,7 @@ test "a busy answer reaches its client and cuts the depth at once, which outlast
     start_long_window(20)
     since = checkpoint()
     Peers.answer = `{"error":"queue full"}`
-    reply = send(command(1ms, status: 429, lba: 1))
+    reply = send(command(1ms, status: 429, op: :write))
     expect reply.status() == 429 and reply.body == `{"error":"queue full"}`
     wait(50ms)
     expect depth() == 10 and status().int_at("busy") == 1 and Peers.received.size == 1
@@ -375,7 +375,7 @@ fn after_busy_and_change(change: Str, scene: fn()) {
         wait(100ms)
         scene()
       },
-      () => keep_busy(1, 20ms, 7200ms),
+      () => keep_reading(1, 20ms, 7200ms),
     )
   })
 }
