@@ -3,6 +3,7 @@ import json
 import tasks
 import server/scenarios { FakeResponse, PeerRequest, Peers, Reply, anonymous, peer_address, wait }
 import ./main
+import ./sweep { Step }
 import ./tally { Op }
 
 // Each command scripts its own delay and status, and gets itself back as the answer.
@@ -98,6 +99,8 @@ pub fn status() -> Reply { anonymous().get("/status") }
 
 pub fn depth() -> Int { status().int_at("depth") }
 
+pub fn history_json() -> Text { anonymous().get("/history").body }
+
 // Begins a window at this depth, with bounds of 1 and 64.
 pub fn start_at_depth(depth: Int, window: Duration = 1s, target: Duration = 100ms) {
   pinned = json.object().put("floor", depth).put("ceiling", depth).put("target_us", target.micros())
@@ -117,3 +120,11 @@ pub fn start_sweep(body: Str) -> Reply { anonymous().post("/sweeps", body) }
 pub fn get_sweep(id: Int) -> Reply { anonymous().get("/sweeps/{id}") }
 
 pub fn cancel_sweep(id: Int) -> Reply { anonymous().post("/sweeps/{id}/cancel", "") }
+
+// The first sweep's finished steps.
+pub fn finished_steps() -> List<Step> { json.decode<List<Step>>(get_sweep(1).json_at("steps")) }
+
+// Whether a figure is within a tenth of the one expected.
+pub fn is_near(value: Int?, expected: Int) -> Bool {
+  value is some(found) and (found - expected).abs() <= expected / 10
+}
