@@ -1,34 +1,75 @@
 # Command Queue Depth Autotuner
 
-A proxy that finds how many commands to keep outstanding at a storage device. It forwards clients'
-reads and writes, with at most `depth` in flight. At the end of each window it raises the depth by
-one if the window's p99 latency is under the target, and cuts it by a factor if it's over.
-A 429 from the device is a *busy answer*, and cuts the depth at once, or as soon as the last cut is a
-window old. A sweep measures the clients' traffic at several depths, and names the one to use.
-NOTES.md has the finer rules.
+This program finds how many commands to keep outstanding at a storage device. Too few leave the
+device idle, and too many make its latency balloon. You put it between your test clients and the
+device's HTTP command endpoint, and it forwards their reads and writes, with a limited number in
+flight. That limit is the *depth*.
 
-**Only a 429 is busy.** A device that quickly answers 503 when it's full is sent more, up to the
-ceiling, for as long as the commands that it does take are under the target. For such a device, set
-the ceiling to what it can hold. A sweep finds that, since a step with a failure doesn't qualify.
+It tunes the depth as it runs. At the end of each *window*, which is a second by default, it raises
+the depth by one if the window's 99th percentile latency (its *p99*) is under your target, and cuts
+the depth by a factor if it's over. A 429 from the device is a *busy answer*, and cuts the depth at
+once, or as soon as the last cut is a window old. You can also run a *sweep*, which measures your
+clients' traffic at several depths and names the one to use.
 
-## Running it
+Read [the limits](#limits) before you use it on a real device. NOTES.md has the finer rules.
 
-    stet build
-    DEVICE_URL=http://127.0.0.1:9000/commands tmp/main
+## A first sweep
 
-Open http://127.0.0.1:8080 to watch the depth and latency, run a sweep or change the settings. Or:
+You need Stet, Python 3 and curl 7.82 or later. Run these commands in one shell, from this folder.
+The first builds the proxy, which can take a few minutes, and the rest take about 15 seconds.
 
-    curl 127.0.0.1:8080/commands --json '{"op":"read","lba":0,"blocks":8}'
-    curl -X PATCH 127.0.0.1:8080/settings --json '{"target_us":2000,"ceiling":128}'
-    curl 127.0.0.1:8080/status
-    curl 127.0.0.1:8080/sweeps --json '{"depths":[1,2,4,8,32],"label":"fw 2.1"}'
+Start a stand-in device, and the proxy in front of it. The stand-in works on 4 commands at once, and
+takes 100 ms for each. The proxy's data and log go in a temporary folder.
 
-`HOST` and `PORT` say where it listens, and `DATA` is the folder for its settings, history and
-sweeps (`data` by default). Each change of depth is logged, even a sweep's. The line has the p99 of
-any window that made the change, and ends in `busy=1` if a busy answer did.
+```sh
+stet build
+python3 demo/device.py 9000 & device=$!
+folder=$(mktemp -d)
+DATA=$folder/data DEVICE_URL=http://127.0.0.1:9000/commands tmp/main >$folder/log 2>&1 & proxy=$!
+sleep 2
+```
+
+Send one read through the proxy, which prints the device's `{"ok":true}`. Then set the target to
+180 ms.
+
+```sh
+curl 127.0.0.1:8080/commands --json '{"op":"read","lba":0,"blocks":8}'
+curl -X PATCH 127.0.0.1:8080/settings --json '{"target_us":180000}'; echo
+```
+
+A sweep needs traffic to measure, so keep 16 reads outstanding. Then sweep four depths, which takes
+2 seconds for each, and read the result. You can watch it at http://127.0.0.1:8080, a page that
+also starts sweeps and changes the settings.
+
+```sh
+curl --parallel --parallel-immediate --parallel-max 16 --no-progress-meter \
+  '127.0.0.1:8080/commands?n=[1-10000]' --json '{"op":"read"}' >/dev/null & load=$!
+curl 127.0.0.1:8080/sweeps --json '{"depths":[1,2,4,8],"label":"stand-in"}'; echo
+sleep 12
+curl 127.0.0.1:8080/sweeps/1; echo
+```
+
+The result ends in `"recommended":4,"needs_more_load":false}`. Its steps show why: depths of 1, 2 and
+4 complete about 10, 20 and 40 commands a second, and a depth of 8 only doubles the latency. Stop
+all three programs when you've finished.
+
+```sh
+kill $load $proxy; wait $proxy; kill $device
+```
+
+## Running it on your own device
+
+Set `DEVICE_URL` to the device's endpoint, which has to take each command as a JSON POST, and point
+your clients at the proxy's `/commands`. `HOST` and `PORT` say where the proxy listens
+(127.0.0.1:8080 by default), and `DATA` is the folder for its settings, history and sweeps (`data`
+by default). Each change of depth is logged, even a sweep's. The line has the p99 of any window that
+made the change, and ends in `busy=1` if a busy answer did.
+
 **Nobody signs in, so anyone who can reach the proxy can write to the device.** If `HOST` isn't a
 loopback address, set `HOSTS` to the proxy's names, or another site's page could reach it through an
 engineer's browser.
+
+These are its routes:
 
 | Route | What it does |
 |-|-|
@@ -53,34 +94,14 @@ At SIGTERM it goes on sending commands for 8 s. Any that are still in line then 
 `error` `shutting_down`. It waits for those at the device, passes their answers on, and exits with 0.
 So with a slow device, a shutdown can take up to 40 s.
 
+These are the settings that `PATCH /settings` changes:
+
 | Setting | Default | Range |
 |-|-|-|
 | `target_us` | 10,000 | 1 to 10,000,000 |
 | `floor`, `ceiling` | 1, 64 | 1 to 65,536, with the floor at most the ceiling |
 | `cut_factor` | 0.5 | 0.001 to 0.999 |
 | `window_ms` | 1,000 | 10 to 60,000 |
-
-A window's samples are kept in memory, at up to 50 bytes each. So 60 s of 100,000 commands a second
-needs about 300 MB. The limit on open files bounds the commands in flight and in line, whatever the
-depth is: 20,000 files allow about 5,600. More get 503, and so does a new watcher of `/events`.
-
-## Connections and speed
-
-The proxy never has more connections open to the device than the highest depth since it started,
-counting a sweep's. So if a device limits its connections, set the ceiling to that limit.
-
-To keep to that, it serves on one core. This is the cost, as the median of three runs on a machine
-whose four cores also ran the clients and the device:
-
-| Commands a second | On one core | On four, with too many connections |
-|-|-|-|
-| Reads at depth 1, answered at once | 23,000 | 17,000 |
-| Reads at depth 64, answered in 10 ms | 5,700 | 5,800 |
-| Reads at depth 64, answered at once | 27,000 | 57,000 |
-| Writes of 1 MiB at depth 16, answered at once | 800 | 2,200 |
-
-Near those limits, the proxy's own work adds to the latency that it measures, and a sweep finds the
-proxy's limit and not the device's. The p99 in the last row was 30 ms, and 11 ms on four cores.
 
 ## Sweeps
 
@@ -104,11 +125,14 @@ them. It's true if any finished step never reached its depth, or if the number i
 under half of its depth. The average is over `step_ms`, and leaves out the wait for the step's last
 commands.
 
-A step's samples are kept in memory until it ends, as a window's are. If there's too little memory
-to sort them, the sweep is interrupted and tuning goes on.
-
 ## Limits
 
+### Devices
+
+- **Only a 429 is busy.** A device that quickly answers 503 when it's full is sent more, up to the
+  ceiling, for as long as the commands that it does take are under the target. For such a device,
+  set the ceiling to what it can hold. A sweep finds that, since a step with a failure doesn't
+  qualify.
 - A device may begin a refusal of a large write, and not finish it until it has read the rest of the
   write. The proxy has stopped sending by then, so that write stalls for 30 s, and its client gets
   502. The depth can rise meanwhile, even if the refusal is a 429.
@@ -117,15 +141,57 @@ to sort them, the sweep is interrupted and tuning goes on.
 - A device's 206 with an empty body reaches the client as 500.
 - The proxy never asks for a compressed answer. One that's gzipped anyway reaches the client still
   compressed, with no `content-encoding`, and labeled as JSON if the device called it that.
+
+### Clients and restarts
+
 - A client that closes its sending side after its command, and then waits for the answer, is taken
   to have left. Unless its command is at the device by then, it isn't sent, and the client gets 504.
 - If the proxy is killed while new settings wait, it restarts with them in force, but history has no
   entry for that change. So its newest entry can show a depth that's over the ceiling.
-- Other clients' large commands add to a read's latency, since they share the proxy's one core.
+
+### Memory and open files
+
+A window's samples are kept in memory, at up to 50 bytes each. So 60 s of 100,000 commands a second
+needs about 300 MB. A step's samples are kept until it ends, too. If there's too little memory to
+sort them, the sweep is interrupted and tuning goes on.
+
+The limit on open files bounds the commands in flight and in line, whatever the depth is: 20,000
+files allow about 5,600. More get 503, and so does a new watcher of `/events`.
+
+### Connections and speed
+
+The proxy never has more connections open to the device than the highest depth since it started,
+counting a sweep's. So if a device limits its connections, set the ceiling to that limit.
+
+To keep to that, it serves on one core. This is the cost, as the median of three runs on a machine
+whose four cores also ran the clients and the device:
+
+| Commands a second | On one core | On four, with too many connections |
+|-|-|-|
+| Reads at depth 1, answered at once | 23,000 | 17,000 |
+| Reads at depth 64, answered in 10 ms | 5,700 | 5,800 |
+| Reads at depth 64, answered at once | 27,000 | 57,000 |
+| Writes of 1 MiB at depth 16, answered at once | 800 | 2,200 |
+
+Near those limits, the proxy's own work adds to the latency that it measures, and a sweep finds the
+proxy's limit and not the device's. The p99 in the last row was 30 ms, and 11 ms on four cores.
+For the same reason, other clients' large commands add to a read's latency.
 
 ## What's proved, and what's only tested
 
-`stet prove --thorough` checks the proofs, and `stet test --thorough --scripts` runs the tests.
+These rules are **proved** for every input, within one run of the proxy:
+- It never has more commands in flight than the depth, and the depth stays within its bounds.
+- A window's p99 and the depth that follows it are worked out as the rules say, a window with a busy
+  answer never raises the depth, and cuts are at least a window apart.
+- Commands leave the line in the order that they came, and each is handed to the HTTP client at most
+  once and unchanged.
+- A sweep's recommendation is the right one for its steps' figures.
+
+The rest is **only tested**. That includes measuring latency and a step's figures, ending windows on
+time, the number of connections, the replies at a shutdown, saving data, and the page.
+
+`stet prove --thorough` checks the proofs, and `stet test --thorough --scripts` runs the tests. The
+rest of this section is the full account.
 
 ### Proved, for every input
 
@@ -206,7 +272,7 @@ the built program against real sockets (the scripts in test/). They alone cover:
 - Saving settings and history, an entry's `busy`, the replies to changes that overlap, shutdowns and
   restarts, and opening older data.
 - Starting, canceling and interrupting a sweep, and keeping its moves out of history.
-- The log, live events, and the page's markup and charts.
+- The log, live events, the page's markup and charts, and the example above.
 
 test/live_page.sh runs the page's script against the built program: live updates, the forms,
 refusals, slow or silent requests and a restart. It uses a small stand-in for a browser, so nothing
@@ -215,5 +281,5 @@ checks how the page looks in a real one. It needs Node.js 20.3 or later, as `nod
 
 ### Checked at run time
 
-The ranges of the settings and of a sweep's fields, that saved history is never rewritten, and that
-no setting changes under a sweep that's still running.
+The proxy checks the ranges of the settings and of a sweep's fields as it reads them. At each save,
+it checks that history isn't rewritten, and that no setting changes under a sweep that's running.
