@@ -72,6 +72,11 @@ pub type LiveTraffic {
   }
   claim every method except [settle, start_step] { @gate.depth == old @gate.depth }
   claim every method except [close_line] { @gate.is_closed == old @gate.is_closed }
+  claim every method {
+    if @gate.is_closed {
+      every ticket in @gate.in_flight { (old @gate.in_flight).has(ticket) }
+    }
+  }
   claim every method except [record, end_window, configure, settle, end_sweep] {
     @gate.plan == old @gate.plan
   }
