@@ -26,8 +26,9 @@ These are the ones that neither SPEC.md nor README.md gives.
 Commands:
 - We look only at a command's `op`, so `{"op":"read","OP":"format"}` is sent, though a device that
   ignores case could misread it.
-- A command whose client leaves is dropped from the line, and the log says `client_left`. It says
-  `queue_timed_out` only of one that waited its whole 30 s.
+- A command whose client leaves keeps its place if it's already at the device. Otherwise it's dropped
+  from the line, and the log says `client_left`. It says `queue_timed_out` only of one that waited
+  its whole 30 s.
 - A lower depth doesn't close the connections that it leaves idle. A later command closes them.
 - A command stops being in flight when its connection breaks or at a restart, as it does when it
   times out, though the device may still be working on it.

@@ -179,7 +179,7 @@ For the same reason, other clients' large commands add to a read's latency.
 
 ## What's proved, and what's only tested
 
-These rules are **proved** for every input, within one run of the proxy:
+The main rules are **proved** for every input, within one run of the proxy:
 - It never has more commands in flight than the depth, and the depth stays within its bounds.
 - A window's p99 and the depth that follows it are worked out as the rules say, a window with a busy
   answer never raises the depth, and cuts are at least a window apart.
@@ -187,8 +187,9 @@ These rules are **proved** for every input, within one run of the proxy:
   once and unchanged.
 - A sweep's recommendation is the right one for its steps' figures.
 
-The rest is **only tested**. That includes measuring latency and a step's figures, ending windows on
-time, the number of connections, the replies at a shutdown, saving data, and the page.
+What depends on timing or on the outside world is **only tested**. That includes measuring latency
+and a step's figures, ending windows on time, the number of connections, the replies at a shutdown,
+saving data, and the page.
 
 `stet prove --thorough` checks the proofs, and `stet test --thorough --scripts` runs the tests. The
 rest of this section is the full account.
